@@ -1,0 +1,49 @@
+test "x runs along a row, z down the rows, and y up the layers" {
+  level = parse("ab\nc.\n\nd.\n..\n")
+  expect level.material_at(Point { x: 0, y: 0, z: 0 }) == 'a'
+  expect level.material_at(Point { x: 1, y: 0, z: 0 }) == 'b'
+  expect level.material_at(Point { x: 0, y: 0, z: 1 }) == 'c'
+  expect level.material_at(Point { x: 0, y: 1, z: 0 }) == 'd'
+  expect level.material_at(Point { x: 1, y: 0, z: 1 }) is none
+}
+
+test "all that's beyond the written voxels is air" (at: Point) {
+  expect parse("#").is_solid(at) == (at == Point { x: 0, y: 0, z: 0 })
+}
+
+test "comments, line endings and extra blank space change nothing" {
+  plain = parse("##\n#\n\n#")
+  expect parse("\u{feff}// A step.\r\n\r\n##  \r\n// Mid-layer.\r\n#\r\n \r\n\r\n#\r\n\r\n")
+    == plain
+}
+
+test "a layer of air keeps its height" {
+  expect parse("#\n\n.\n\n#").is_solid(Point { x: 0, y: 2, z: 0 })
+}
+
+expect parse("").layers.is_empty()
+expect parse("##\n# #") fails Mistake { line: 2, column: 2, problem: :space }
+expect parse("\t#") fails Mistake { line: 1, column: 1, problem: :space }
+expect parse("##// wall") fails Mistake { line: 1, column: 3, problem: :slash }
+expect parse("#\n\n.█") fails Mistake { line: 3, column: 2, problem: :not_printable }
+
+test "a level reads back as it was written" (drawn: List<List<Row>>) {
+  layers = drawn.map(rows => rows.filter(row => row.size > 0)).filter(rows => rows.size > 0)
+  var text = ""
+  for rows in layers {
+    for row in rows {
+      for cell in row { text.push_char(Char(cell else '.')) }
+      text.add("\n")
+    }
+
+    text.add("\n")
+  }
+
+  expect parse(text).layers == layers
+}
+
+test "a mistake names a line that's there" (text: Text) {
+  _ = parse(text) catch mistake {
+    expect 1 <= mistake.column <= text.lines()[mistake.line - 1].size
+  }
+}
