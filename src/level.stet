@@ -8,6 +8,10 @@ pub fn Point.plus(self, step: Point) -> Point {
   Point { x: @x + step.x, y: @y + step.y, z: @z + step.z }
 }
 
+pub fn Point.minus(self, step: Point) -> Point {
+  Point { x: @x - step.x, y: @y - step.y, z: @z - step.z }
+}
+
 // The character that a solid voxel is written with. A slash is kept for comments.
 pub type Material = u8 where '!' <= it <= '~' and it != '.' and it != '/'
 
