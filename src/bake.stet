@@ -10,13 +10,24 @@ pub fn Face.split(self) -> Split { occlusion.split(@corners) }
 
 // The faces are ordered by y, z, x and side.
 pub fn faces(level: Level) -> List<Face> {
+  claim every face in result { is_baked(level, face) }
+  claim every at: Point {
+    every side: Side {
+      copies(result, at, side) == if is_exposed(level, at, side) { 1 } else { 0 }
+    }
+  }
+
   var found = List<Face>()
   for y, layer in level.layers {
+    invariant is_done_before(level, found, 0, y, 0)
+
     for z, row in layer {
+      invariant is_done_before(level, found, 0, y, z)
+
       for x in 0..row.size {
-        for side in Side.all {
-          if face_at(level, Point { x, y, z }, side) is some(face) { found.push(face) }
-        }
+        invariant is_done_before(level, found, x, y, z)
+
+        found.append(voxel_faces(level, Point { x, y, z }))
       }
     }
   }
@@ -24,7 +35,32 @@ pub fn faces(level: Level) -> List<Face> {
   found
 }
 
+fn voxel_faces(level: Level, at: Point) -> List<Face> {
+  claim every face in result { face.at == at and is_baked(level, face) }
+  claim every side: Side {
+    copies(result, at, side) == if is_exposed(level, at, side) { 1 } else { 0 }
+  }
+
+  var found = List<Face>()
+  for done, side in Side.all {
+    invariant every face in found { face.at == at and is_baked(level, face) }
+    invariant every other: Side {
+      copies(found, at, other)
+        == if Int(other) < done and is_exposed(level, at, other) { 1 } else { 0 }
+    }
+
+    if face_at(level, at, side) is some(face) { found.push(face) }
+  }
+
+  found
+}
+
 fn face_at(level: Level, at: Point, side: Side) -> Face? {
+  claim (result is not none) == is_exposed(level, at, side)
+  claim if result is some(face) {
+    face.at == at and face.side == side and is_baked(level, face)
+  }
+
   material = try level.material_at(at)
   if level.is_solid(at.plus(side.normal)) { return none }
 
@@ -39,6 +75,8 @@ fn face_at(level: Level, at: Point, side: Side) -> Face? {
 
 // A corner's neighbors are in the layer in front of the face, and not in the voxel's own.
 fn corner_occlusion(level: Level, at: Point, side: Side, corner: Corner) -> Occlusion {
+  claim result == expected_occlusion(level, at, side, corner)
+
   front = at.plus(side.normal)
   first = step(front, side.right, is_right(corner))
   second = step(front, side.up, is_upper(corner))
@@ -48,4 +86,81 @@ fn corner_occlusion(level: Level, at: Point, side: Side, corner: Corner) -> Occl
 
 fn step(from: Point, edge: Point, is_forward: Bool) -> Point {
   if is_forward { from.plus(edge) } else { from.minus(edge) }
+}
+
+// The rest of this file says what the bake has to give. It finds a corner's neighbors from where
+// the vertex is, and shares neither the edges nor the cell lookup with the code above.
+
+spec fn solid(level: Level, x: Int, y: Int, z: Int) -> Bool {
+  0 <= y < level.layers.size
+    and 0 <= z < level.layers[y].size
+    and 0 <= x < level.layers[y][z].size
+    and level.layers[y][z][x] is not none
+}
+
+spec fn is_exposed(level: Level, at: Point, side: Side) -> Bool {
+  solid(level, at.x, at.y, at.z)
+    and not solid(level, at.x + side.normal.x, at.y + side.normal.y, at.z + side.normal.z)
+}
+
+spec fn score(first_side: Bool, second_side: Bool, diagonal: Bool) -> Int {
+  if first_side and second_side { return 3 }
+  (if first_side { 1 } else { 0 })
+    + (if second_side { 1 } else { 0 })
+    + (if diagonal { 1 } else { 0 })
+}
+
+spec fn expected_occlusion(level: Level, at: Point, side: Side, corner: Corner) -> Int {
+  // The air in front of the face, and on each axis the other cell that touches the vertex.
+  (x, y, z) = (at.x + side.normal.x, at.y + side.normal.y, at.z + side.normal.z)
+  vertex = side.vertex(corner)
+  other_x = 2 * (at.x + vertex.x) - 1 - x
+  other_y = 2 * (at.y + vertex.y) - 1 - y
+  other_z = 2 * (at.z + vertex.z) - 1 - z
+  match side {
+    :east | :west => score(
+      solid(level, x, other_y, z),
+      solid(level, x, y, other_z),
+      solid(level, x, other_y, other_z),
+    )
+    :top | :bottom => score(
+      solid(level, other_x, y, z),
+      solid(level, x, y, other_z),
+      solid(level, other_x, y, other_z),
+    )
+    :south | :north => score(
+      solid(level, other_x, y, z),
+      solid(level, x, other_y, z),
+      solid(level, other_x, other_y, z),
+    )
+  }
+}
+
+spec fn is_baked(level: Level, face: Face) -> Bool {
+  is_exposed(level, face.at, face.side)
+    and level.layers[face.at.y][face.at.z][face.at.x] == face.material
+    and every corner in 0..4 {
+      face.corners[corner] == expected_occlusion(level, face.at, face.side, corner)
+    }
+}
+
+spec fn copies(found: [Face], at: Point, side: Side) -> Int {
+  found.count(face => face.at == at and face.side == side)
+}
+
+spec fn is_done_before(level: Level, found: [Face], x: Int, y: Int, z: Int) -> Bool {
+  (every face in found { is_baked(level, face) }) and every at: Point {
+    every side: Side {
+      is_earlier = at.y < y or (at.y == y and (at.z < z or (at.z == z and at.x < x)))
+      copies(found, at, side) == if is_earlier and is_exposed(level, at, side) { 1 } else { 0 }
+    }
+  }
+}
+
+// Where two faces of one floor or wall share a vertex, they give it the same value.
+pub proof fn shadow_never_jumps(level: Level, a: Face, b: Face, of_a: Corner, of_b: Corner) {
+  require is_baked(level, a), is_baked(level, b), a.side == b.side
+  require a.at.plus(a.side.vertex(of_a)) == b.at.plus(b.side.vertex(of_b))
+
+  claim a.corners[of_a] == b.corners[of_b]
 }
