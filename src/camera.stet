@@ -1,0 +1,63 @@
+// The isometric camera: where points land in the picture, and which faces are drawn in what order.
+import arrays
+import vectors { vec2, vec3 }
+import extra/space { Mat3 }
+import ./bake { Face }
+import ./level { Point }
+import ./side { Side }
+
+// A place in the picture, with y running down.
+pub type Spot = vectors.Vec2<F64>
+
+// The corner of the level that the camera is above, with the signs of its x and z.
+pub table View | x: Int | z: Int {
+  se           | 1      | 1
+  sw           | -1     | 1
+  nw           | -1     | -1
+  ne           | 1      | -1
+}
+
+// How long a voxel's edge is in the picture.
+pub const edge_length = 32.0
+
+pub type Camera { transform: Mat3<F64> }
+
+pub fn Camera.new(view: View) -> Camera {
+  // The turn brings the view's corner to the front, and the tilt looks down a cube's long diagonal.
+  // That shortens all three axes by the tilt's cosine, which the scale makes up for.
+  cos_tilt = F64(2.0 / 3.0).sqrt()
+  turn = rotation(vec3(0.0, 1.0, 0.0), vec2(F64(view.z), F64(-view.x)) / F64(2).sqrt())
+  tilt = rotation(vec3(1.0, 0.0, 0.0), vec2(cos_tilt, F64(1.0 / 3.0).sqrt()))
+  scale = Mat3.from_scale(vec3(1.0, -1.0, 1.0) * (edge_length / cos_tilt))
+  Camera { transform: scale.times(tilt).times(turn) }
+}
+
+fn rotation(axis: vectors.Vec3<F64>, cos_sin: vectors.Vec2<F64>) -> Mat3<F64> {
+  Mat3.from_axis_cos_sin(axis, cos_sin) else panic("the axis is a unit vector")
+}
+
+pub fn Camera.project(self, point: Point) -> Spot {
+  @transform.apply(vec3(F64(point.x), F64(point.y), F64(point.z))).xy()
+}
+
+// A side's four corners in the picture, measured from its voxel's own spot.
+pub fn Camera.outline(self, side: Side) -> [Spot; 4] {
+  arrays.map([0, 1, 2, 3], corner => @project(side.vertex(corner)))
+}
+
+fn View.nearness(self, point: Point) -> Int { point.x * @x + point.y + point.z * @z }
+
+// Returns the faces to paint, farthest first. Of those that have the very same outline in the
+// picture only the nearest is kept, so a picture grows with its area and not the level's volume.
+pub fn View.painting_order(self, faces: [Face]) -> List<Face> {
+  var nearest = Map<(Int, Int, Side), Face>()
+  for face in faces {
+    if @nearness(face.side.normal) < 0 { continue }
+    line_of_sight = (face.at.x - face.at.y * @x, face.at.z - face.at.y * @z, face.side)
+    edit kept = nearest.get_or_insert(line_of_sight, face)
+    if @nearness(face.at) > @nearness(kept.at) { kept = face }
+  }
+
+  // Voxels that are equally near never overlap in the picture, so ties can go either way.
+  nearest.values().sorted_by(face => @nearness(face.at))
+}
