@@ -2,16 +2,25 @@ import cli
 import io
 import system
 import ./bake
+import ./camera { View }
 import ./face_table
 import ./level { Level }
+import ./picture { Style }
 
 // Bakes ambient occlusion into the corners of a voxel level's faces.
 data Options {
   level_file: cli.File,
-  table_file: cli.FileOrDash,  // write the values of each face as CSV, or print them for -
-}
+  picture_file: cli.FileOrDash?,  // write an isometric picture as SVG
+  table_file: cli.FileOrDash?,    // write the values of each face as CSV
+  view: View = :se,               // the corner that the picture is seen from
+} where picture_file is not none or table_file is not none, "give --picture, --table or both"
 
-Options is cli.Cli { level_file as "LEVEL", table_file as "-t --table FILE" }
+Options is cli.Cli {
+  level_file as "LEVEL",
+  picture_file as "-p --picture FILE",
+  table_file as "-t --table FILE",
+  view as "--view"
+}
 
 // Each case holds the message for the user.
 type Failure = bad_level(Text) | read_failed(Text) | clash(Text) | write_failed(Text)
@@ -35,15 +44,34 @@ fn is_same_place(a: Path?, b: Path?) -> Bool {
   }
 }
 
-fn run(options: Options) {
-  grid = read_level(options.level_file)
-  if is_same_place(options.table_file.path(), options.level_file.path()) {
+fn refuse_clashes(options: Options) {
+  source = options.level_file.path()
+  if options.table_file is some(csv) and is_same_place(csv.path(), source) {
     fail Failure.clash("--table would overwrite the level")
   }
 
+  svg = options.picture_file else return
+  if is_same_place(svg.path(), source) { fail Failure.clash("--picture would overwrite the level") }
+  if options.table_file is some(csv) and is_same_place(csv.path(), svg.path()) {
+    fail Failure.clash("--picture and --table can't go to the same place")
+  }
+}
+
+fn run(options: Options) {
+  grid = read_level(options.level_file)
+  refuse_clashes(options)
   faces = bake.faces(grid)
-  io.save_or_print(options.table_file.path(), add => face_table.write(faces, add)) catch e {
-    fail Failure.write_failed("the table wasn't written: {e.unquoted()}")
+  if options.table_file is some(csv) {
+    io.save_or_print(csv.path(), add => face_table.write(faces, add)) catch e {
+      fail Failure.write_failed("the table wasn't written: {e.unquoted()}")
+    }
+  }
+
+  if options.picture_file is some(svg) {
+    style = Style { view: options.view }
+    io.save_or_print(svg.path(), add => picture.write(faces, style, add)) catch e {
+      fail Failure.write_failed("the picture wasn't written: {e.unquoted()}")
+    }
   }
 }
 

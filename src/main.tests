@@ -61,12 +61,39 @@ test "the level is never overwritten" with scenarios {
   with_tool(() => {
     expect run_command("lone -t {each("lone", "./lone")}")
       == refusal(2, "--table would overwrite the level")
+    expect run_command("lone -p ./lone") == refusal(2, "--picture would overwrite the level")
     expect read_file("lone") == ".#\n"
+  })
+}
+
+test "the picture never overwrites the table" with scenarios {
+  with_tool(() => {
+    expect run_command("lone {each("-t out -p out", "-t out -p ./out", "-t - -p -")}")
+      == refusal(2, "--picture and --table can't go to the same place")
+    expect read_file("out") is none
+  })
+}
+
+test "one run writes both outputs, and the view changes only the picture" with scenarios {
+  with_tool(() => {
+    expect run_command("nook -t out.csv -p out.svg") == CommandResult {}
+    expect read_file("out.svg") == run_command("nook -p - --view se").stdout
+    expect read_file("out.svg") != run_command("nook -p - --view nw").stdout
+    expect read_file("out.csv") == run_command("nook -t - --view nw").stdout
+  })
+}
+
+test "a run with no output is refused" with scenarios {
+  with_tool(() => {
+    outcome = run_command("lone")
+    expect outcome.exit_code == 2 and outcome.stderr.contains("give --picture, --table or both")
   })
 }
 
 test "an output that can't be written is reported" with scenarios {
   with_tool(() => {
+    expect run_command("lone -p gone/out.svg")
+      == refusal(3, "the picture wasn't written: gone/out.svg: no such file or folder")
     expect run_command("lone -t gone/out.csv")
       == refusal(3, "the table wasn't written: gone/out.csv: no such file or folder")
   })

@@ -1,5 +1,5 @@
 // Turns baked occlusion into color.
-import shading { Rgb, gray, rgb, srgb, white }
+import shading { Rgb, cos, gray, rgb, srgb, white }
 import ./camera { Spot }
 import ./level { Material }
 import ./occlusion { Occlusion }
@@ -7,19 +7,22 @@ import ./side { Side }
 
 const stone = srgb(0xd9d4ca)
 
-// Neighboring characters get colors that are far apart.
-const swatches = [0x8cc269, 0xd98466, 0x6fb1dd, 0xe8cd85, 0xb596d6, 0x6cc4b0, 0xe39bb4]
+// Stepping round the color wheel by the golden angle gives each character a hue of its own.
+const golden_angle: F32 = 2.399963
 
 pub fn base_color(material: Material) -> Rgb {
-  if material == '#' { stone } else { srgb(u32(swatches[Int(material) % swatches.size])) }
+  if material == '#' { return stone }
+  hue = F32(material) * golden_angle
+  rgb(hue, hue + 2.1, hue + 4.2).map(angle => 0.46 + 0.28 * cos(angle))
 }
 
-// Each side has one fixed brightness, so that a cube's three sides can be told apart.
+// Each side has one fixed brightness, so that a cube's three sides can be told apart. The walls'
+// fall between the steps of a shadowed top, which would otherwise blend into them.
 table daylight(side: Side) -> F32 {
   :top             => 1.0
-  :south or :north => 0.7
-  :east or :west   => 0.48
-  :bottom          => 0.3
+  :south or :north => 0.54
+  :east or :west   => 0.32
+  :bottom          => 0.2
 }
 
 // The light that's left in a fully occluded corner, which is a little blue as shadows are outdoors.

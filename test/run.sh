@@ -11,7 +11,8 @@ expect_exit() {
 }
 
 printf '##\n##\n\n##\n#.\n' > nook.txt
-expect_exit 0 nook.txt --table nook.csv
+expect_exit 0 nook.txt --table nook.csv --picture nook.svg
+[ "$(tail -n 1 nook.svg)" = "</svg>" ]
 grep -qx '1,0,1,top,#,1,0,1,3,0' nook.csv
 [ "$(wc -l < nook.csv)" -eq 25 ]
 
@@ -21,6 +22,7 @@ ln -s nook.txt soft
 ln nook.txt hard
 expect_exit 2 nook.txt --table soft
 expect_exit 2 nook.txt --table hard
+expect_exit 2 nook.txt --picture soft
 cmp nook.txt before
 
 expect_exit 2 missing --table -

@@ -1,0 +1,115 @@
+// Draws the baked faces as SVG. Faces that look alike share one tile, which is defined once.
+import arrays
+import shading { Rgb }
+import vectors { Vec3 }
+import extra/space { Bounds }
+import ./bake { Face }
+import ./camera { Camera, Spot, View }
+import ./level { Material }
+import ./occlusion { Corners, Split }
+import ./shade { Vertex }
+import ./side { Corner, Side }
+
+const background = "#1d2330"
+const margin = camera.edge_length
+
+pub data Style { view: View = :se }
+
+// All that decides how a face looks.
+data Tile { side: Side, material: Material, corners: Corners, split: Split }
+
+pub fn write<E>(faces: [Face], style: Style, add: fn([u8]) fails E) {
+  lens = Camera(style.view)
+  painted = style.view.painting_order(faces)
+  add(opening(lens, painted))
+
+  var ids = Map<Tile, Text>()
+  for face in painted {
+    tile = Tile {
+      side: face.side,
+      material: face.material,
+      corners: face.corners,
+      split: face.split(),
+    }
+
+    if not ids.has(tile) {
+      new_id = "t{ids.size}"
+      add(definition(lens, tile, new_id))
+      ids[tile] = new_id
+    }
+
+    at = lens.project(face.at)
+    add("<use href='#{ids[tile]}' x='{number(at.x)}' y='{number(at.y)}'/>\n")
+  }
+
+  add("</svg>\n")
+}
+
+// The picture has no width or height, so a viewer fits it to its window.
+fn opening(lens: Camera, painted: [Face]) -> Text {
+  var bounds = Bounds<F64>.empty()
+  for face in painted {
+    for corner in lens.outline(face.side) {
+      bounds = bounds.expand_to_point(Vec3.of(lens.project(face.at) + corner, 0.0))
+    }
+  }
+
+  if painted.is_empty() { bounds = bounds.expand_to_point(Vec3.zero()) }
+  frame = bounds.expand(margin)
+  [x, y, width, height] =
+    arrays.map([frame.low.x, frame.low.y, frame.size().x, frame.size().y], number)
+  """
+    <svg xmlns='http://www.w3.org/2000/svg' viewBox='{x} {y} {width} {height}' style='background:{background}' stroke-width='1.5' stroke-linejoin='round'>
+    <rect x='{x}' y='{y}' width='{width}' height='{height}' fill='{background}'/>
+
+    """
+}
+
+// Both triangles begin with one end of the split and finish with the other.
+table triangles(split: Split) -> [[Corner; 3]; 2] {
+  :from_0 => [[0, 1, 2], [2, 3, 0]]
+  :from_1 => [[1, 2, 3], [3, 0, 1]]
+}
+
+fn definition(lens: Camera, tile: Tile, id: Str) -> Text {
+  outline = lens.outline(tile.side)
+  var text = "<defs><g id='{id}'>\n"
+  for half, corners in triangles(tile.split) {
+    vertices = arrays.map(corners, i => Vertex { spot: outline[i], occlusion: tile.corners[i] })
+    text.add(triangle(tile, vertices, "{id}-{half}"))
+  }
+
+  text + "</g></defs>\n"
+}
+
+fn triangle(tile: Tile, vertices: [Vertex; 3], gradient_id: Str) -> Text {
+  base = shade.base_color(tile.material)
+  colors = arrays.map([0, 1, 2, 3], value => hex(shade.lit(base, tile.side, u8(value))))
+  spots = vertices.map(vertex => vertex.spot)
+  ramp = shade.ramp(vertices) else return polygon(spots, colors[vertices[0].occlusion])
+  """
+    <linearGradient id='{gradient_id}' gradientUnits='userSpaceOnUse' {ends(ramp.open, ramp.occluded)}>
+    <stop offset='0' stop-color='{colors[0]}'/><stop offset='0.3333' stop-color='{colors[1]}'/>
+    <stop offset='0.6667' stop-color='{colors[2]}'/><stop offset='1' stop-color='{colors[3]}'/>
+    </linearGradient>
+    {polygon(spots, "url(#{gradient_id})")}
+    """
+}
+
+// Without the stroke, antialiasing leaves hairlines between triangles, which look like seams.
+fn polygon(spots: [Spot], paint: Str) -> Text {
+  points = spots.map(spot => "{number(spot.x)},{number(spot.y)}").join(" ")
+  "<polygon points='{points}' fill='{paint}' stroke='{paint}' vector-effect='non-scaling-stroke'/>\n"
+}
+
+fn ends(from: Spot, to: Spot) -> Text {
+  "x1='{number(from.x)}' y1='{number(from.y)}' x2='{number(to.x)}' y2='{number(to.y)}'"
+}
+
+// Adding zero turns a negative zero into a plain one.
+fn number(value: F64) -> Text { "{(value * 100.0).round() / 100.0 + 0.0}" }
+
+fn hex(color: Rgb) -> Text {
+  [red, green, blue, _] = color.opaque().to_packed().le_bytes()
+  "#{red.hex(2)}{green.hex(2)}{blue.hex(2)}"
+}

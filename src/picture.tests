@@ -1,0 +1,87 @@
+// These tests read the SVG back as a viewer would, and compare it with the baked faces.
+import vectors { vec2 }
+import ./samples { Sample }
+
+fn svg_of(faces: [Face], style: Style) -> Text {
+  var bytes = List<u8>()
+  write(faces, style, piece => bytes.extend(piece))
+  bytes.into_text() else panic("an SVG is text")
+}
+
+fn between(text: Str, start: Str, end: Str) -> Text {
+  (_, some(rest)) = text.cut_text(start) else panic("no {start} in {text}")
+  rest.cut_text(end).0
+}
+
+fn attribute(tag: Str, name: Str) -> Text { between(tag, " {name}='", "'") }
+
+fn floats(text: Str) -> List<F64> {
+  text.replace(",", " ").words().map(word => word.to_float() else panic("{word} isn't a number"))
+}
+
+fn spot_of(tag: Str, x: Str, y: Str) -> Spot {
+  vec2(floats(attribute(tag, x))[0], floats(attribute(tag, y))[0])
+}
+
+fn tags(text: Str, name: Str) -> List<Str> {
+  text.lines().filter(line => line.starts_with("<{name} "))
+}
+
+// The color that a polygon's fill has at one of its vertices, where a gradient has to be at a stop.
+fn color_at(group: Str, shape: Str, spot: Spot) -> Text {
+  fill = attribute(shape, "fill")
+  if not fill.starts_with("url") { return fill }
+  gradient = between(group, "<linearGradient id='{between(fill, "#", ")")}'", "</linearGradient>")
+  from = spot_of(gradient, "x1", "y1")
+  along = spot_of(gradient, "x2", "y2") - from
+  offset = (spot - from).dot(along) / along.length_squared()
+  stop = gradient.split_text("<stop")
+    .list()[1..]
+    .first_where(stop => (floats(attribute(stop, "offset"))[0] - offset).abs() < 0.005)
+  attribute(stop else panic("no stop at {offset}"), "stop-color")
+}
+
+fn corner_at(lens: Camera, face: Face, spot: Spot) -> Int {
+  [0, 1, 2, 3].find_where(
+    i => (lens.project(face.at.plus(face.side.vertex(i))) - spot).length() < 0.02
+  ) else panic("{spot} isn't a corner of {face}")
+}
+
+test "each face is drawn in order and in the frame, with its own values and split" (
+  sample: Sample,
+  view: View,
+) {
+  (faces, lens) = (bake.faces(samples.level_of(sample)), Camera(view))
+  (svg, painted) = (svg_of(faces, Style { view }), view.painting_order(faces))
+  frame = floats(attribute(svg, "viewBox"))
+  placed = tags(svg, "use")
+  expect placed.size == painted.size
+  for index, face in painted {
+    group = between(svg, "<g id='{attribute(placed[index], "href")[1..]}'>", "</g>")
+    var times_used = [0; 4]
+    for shape in tags(group, "polygon") {
+      for pair in floats(attribute(shape, "points")).chunks(2) {
+        spot = spot_of(placed[index], "x", "y") + vec2(pair[0], pair[1])
+        expect frame[0] < spot.x < frame[0] + frame[2] and frame[1] < spot.y < frame[1] + frame[3]
+        corner = corner_at(lens, face, spot)
+        times_used[corner] += 1
+        expect color_at(group, shape, vec2(pair[0], pair[1]))
+          == hex(shade.lit(shade.base_color(face.material), face.side, face.corners[corner]))
+      }
+    }
+
+    expect times_used == if face.split() == :from_0 { [2, 1, 2, 1] } else { [1, 2, 1, 2] }
+  }
+}
+
+test "faces that look alike share a tile" {
+  svg = svg_of(bake.faces(level.parse("###\n###")), Style {})
+  expect svg.count("<g ") == 3 and svg.count("<use ") == 11
+}
+
+test "a level of air is an empty picture" {
+  expect attribute(svg_of([], Style {}), "viewBox") == "-32 -32 64 64"
+}
+
+expect hex(shading.srgb(0x0a80ff)) == "#0a80ff"
+expect number(-0.001) == "0" and number(1234567.891) == "1234567.89"
