@@ -1,4 +1,9 @@
 // A walled courtyard with a tower, stairs, an arch and a pond.
+b = #e0906c
+d = #c79a62
+g = #94c46c
+s = #ecd9a4
+w = #6cb8ea
 
 // y = 0
 #############

@@ -18,9 +18,12 @@ pub type Material = u8 where '!' <= it <= '~' and it != '.' and it != '/'
 // A cell that's none is air.
 pub type Row = List<Material?>
 
-// It's indexed by y, z and x. Rows and layers keep the size they were written with, and all that
-// lies beyond them is air.
-pub data Level { layers: List<List<Row>> }
+// The base colors that a level chooses for its materials, as 0xrrggbb.
+pub type Palette = Map<Material, u32>
+
+// `layers` is indexed by y, z and x. Rows and layers keep the size they were written with, and all
+// that lies beyond them is air.
+pub data Level { layers: List<List<Row>>, palette: Palette = Map() }
 
 pub fn Level.material_at(self, at: Point) -> Material? {
   layer = try @layers.get(at.y)
@@ -34,6 +37,8 @@ pub table Problem | message: Str {
   space           | "a row can't have spaces, so write . for air"
   slash           | "a slash isn't a voxel, and a comment needs a line of its own"
   not_printable   | "a voxel has to be a printable ASCII character"
+  bad_color       | "a color is written as in b = #c9694a"
+  second_color    | "this voxel already has a color"
 }
 
 // Both numbers start at 1.
@@ -41,11 +46,13 @@ pub data Mistake { line: Int, column: Int, problem: Problem }
 
 // Layers are written from the bottom up, with blank lines between them.
 pub fn parse(text: Str) -> Level {
-  var layers = List<List<Row>>(), layer = List<Row>()
+  var layers = List<List<Row>>(), layer = List<Row>(), palette = Palette()
   for index, written in text.lines() {
     line = written.trim_end()
     if line.starts_with("//") { continue }
-    if not line.is_empty() {
+    if line.contains(" = ") {
+      parse_color(edit palette, line, index + 1)
+    } else if not line.is_empty() {
       layer.push(parse_row(line, index + 1))
     } else if not layer.is_empty() {
       layers.push(replace(edit layer, []))
@@ -53,7 +60,23 @@ pub fn parse(text: Str) -> Level {
   }
 
   if not layer.is_empty() { layers.push(layer) }
-  Level { layers }
+  Level { layers, palette }
+}
+
+fn parse_color(edit palette: Palette, line: Str, line_number: Int) {
+  (material, color) = color_entry(line)
+    else fail Mistake { line: line_number, column: 1, problem: :bad_color }
+  if palette.has(material) {
+    fail Mistake { line: line_number, column: 1, problem: :second_color }
+  }
+
+  palette[material] = color
+}
+
+fn color_entry(line: Str) -> (Material, u32)? {
+  (name, some(digits)) = line.cut_text(" = #") else return none
+  if name.size != 1 or digits.size != 6 { return none }
+  (try Material.of(name[0]), u32(try digits.parse_digits(16)))
 }
 
 fn parse_row(line: Str, line_number: Int) -> Row {

@@ -27,6 +27,23 @@ expect parse("\t#") fails Mistake { line: 1, column: 1, problem: :space }
 expect parse("##// wall") fails Mistake { line: 1, column: 3, problem: :slash }
 expect parse("#\n\n.█") fails Mistake { line: 3, column: 2, problem: :not_printable }
 
+test "a color can be given anywhere, and isn't a row" {
+  level = parse("# = #0A80ff\n#=\n= = #000001\n==")
+  expect level.palette == Map.of_pairs([('#', 0x0a80ff), ('=', 1)])
+  expect level.layers == parse("#=\n==").layers
+}
+
+test "a color that's written wrongly is refused" {
+  line = each("b = red", "b = #abc", "b = #12345g", "b = #-12345", "ab = #123456", ". = #123456")
+  expect parse(line) fails Mistake { line: 1, column: 1, problem: :bad_color }
+}
+
+expect parse("b = #123456\nb = #654321") fails Mistake {
+  line: 2,
+  column: 1,
+  problem: :second_color,
+}
+
 test "a level reads back as it was written" (drawn: List<List<Row>>) {
   layers = drawn.map(rows => rows.filter(row => row.size > 0)).filter(rows => rows.size > 0)
   var text = ""

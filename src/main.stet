@@ -68,7 +68,7 @@ fn run(options: Options) {
   }
 
   if options.picture_file is some(svg) {
-    style = Style { view: options.view }
+    style = Style { view: options.view, palette: grid.palette }
     io.save_or_print(svg.path(), add => picture.write(faces, style, add)) catch e {
       fail Failure.write_failed("the picture wasn't written: {e.unquoted()}")
     }

@@ -83,6 +83,13 @@ test "one run writes both outputs, and the view changes only the picture" with s
   })
 }
 
+test "an open top is drawn in the color that the level gives it" with scenarios {
+  with_tool(() => {
+    write_file("brick", "b = #c9694a\nb\n")
+    expect run_command("brick -p -").stdout.contains("fill='#c9694a'")
+  })
+}
+
 test "a run with no output is refused" with scenarios {
   with_tool(() => {
     outcome = run_command("lone")

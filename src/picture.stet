@@ -5,7 +5,7 @@ import vectors { Vec3 }
 import extra/space { Bounds }
 import ./bake { Face }
 import ./camera { Camera, Spot, View }
-import ./level { Material }
+import ./level { Material, Palette }
 import ./occlusion { Corners, Split }
 import ./shade { Vertex }
 import ./side { Corner, Side }
@@ -13,7 +13,7 @@ import ./side { Corner, Side }
 const background = "#1d2330"
 const margin = camera.edge_length
 
-pub data Style { view: View = :se }
+pub data Style { view: View = :se, palette: Palette = Map() }
 
 // All that decides how a face looks.
 data Tile { side: Side, material: Material, corners: Corners, split: Split }
@@ -34,7 +34,7 @@ pub fn write<E>(faces: [Face], style: Style, add: fn([u8]) fails E) {
 
     if not ids.has(tile) {
       new_id = "t{ids.size}"
-      add(definition(lens, tile, new_id))
+      add(definition(lens, style, tile, new_id))
       ids[tile] = new_id
     }
 
@@ -71,20 +71,21 @@ table triangles(split: Split) -> [[Corner; 3]; 2] {
   :from_1 => [[1, 2, 3], [3, 0, 1]]
 }
 
-fn definition(lens: Camera, tile: Tile, id: Str) -> Text {
+fn definition(lens: Camera, style: Style, tile: Tile, id: Str) -> Text {
   outline = lens.outline(tile.side)
+  base = shade.base_color(style.palette, tile.material)
+  colors = arrays.map([0, 1, 2, 3], value => hex(shade.lit(base, tile.side, u8(value))))
   var text = "<defs><g id='{id}'>\n"
   for half, corners in triangles(tile.split) {
     vertices = arrays.map(corners, i => Vertex { spot: outline[i], occlusion: tile.corners[i] })
-    text.add(triangle(tile, vertices, "{id}-{half}"))
+    text.add(triangle(vertices, colors, "{id}-{half}"))
   }
 
   text + "</g></defs>\n"
 }
 
-fn triangle(tile: Tile, vertices: [Vertex; 3], gradient_id: Str) -> Text {
-  base = shade.base_color(tile.material)
-  colors = arrays.map([0, 1, 2, 3], value => hex(shade.lit(base, tile.side, u8(value))))
+// `colors` has one for each value of occlusion.
+fn triangle(vertices: [Vertex; 3], colors: [Text; 4], gradient_id: Str) -> Text {
   spots = vertices.map(vertex => vertex.spot)
   ramp = shade.ramp(vertices) else return polygon(spots, colors[vertices[0].occlusion])
   """

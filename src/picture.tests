@@ -66,7 +66,7 @@ test "each face is drawn in order and in the frame, with its own values and spli
         corner = corner_at(lens, face, spot)
         times_used[corner] += 1
         expect color_at(group, shape, vec2(pair[0], pair[1]))
-          == hex(shade.lit(shade.base_color(face.material), face.side, face.corners[corner]))
+          == hex(shade.lit(shade.base_color(Map(), face.material), face.side, face.corners[corner]))
       }
     }
 

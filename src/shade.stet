@@ -1,7 +1,7 @@
 // Turns baked occlusion into color.
 import shading { Rgb, cos, gray, rgb, srgb, white }
 import ./camera { Spot }
-import ./level { Material }
+import ./level { Material, Palette }
 import ./occlusion { Occlusion }
 import ./side { Side }
 
@@ -10,7 +10,8 @@ const stone = srgb(0xd9d4ca)
 // Stepping round the color wheel by the golden angle gives each character a hue of its own.
 const golden_angle: F32 = 2.399963
 
-pub fn base_color(material: Material) -> Rgb {
+pub fn base_color(palette: Palette, material: Material) -> Rgb {
+  if palette.get(material) is some(chosen) { return srgb(chosen) }
   if material == '#' { return stone }
   hue = F32(material) * golden_angle
   rgb(hue, hue + 2.1, hue + 4.2).map(angle => 0.46 + 0.28 * cos(angle))

@@ -2,13 +2,13 @@ import arrays
 import ./camera { Camera, View }
 
 test "an open top face has its base color" (material: Material) {
-  expect lit(base_color(material), :top, 0) == base_color(material)
+  expect lit(base_color(Map(), material), :top, 0) == base_color(Map(), material)
 }
 
 test "each step of occlusion is darker than the last" (material: Material, facing: Side) {
   for value in u8(0)..3 {
-    lighter = lit(base_color(material), facing, value)
-    darker = lit(base_color(material), facing, value + 1)
+    lighter = lit(base_color(Map(), material), facing, value)
+    darker = lit(base_color(Map(), material), facing, value + 1)
     expect darker.r < lighter.r and darker.g < lighter.g and darker.b < lighter.b
   }
 }
