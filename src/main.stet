@@ -11,14 +11,16 @@ import ./picture { Style }
 data Options {
   level_file: cli.File,
   picture_file: cli.FileOrDash?,  // write an isometric picture as SVG
-  table_file: cli.FileOrDash?,    // write the values of each face as CSV
-  view: View = :se,               // the corner that the picture is seen from
+  table_file: cli.FileOrDash?,  // write the values of each face as CSV
+  diagonals: Bool,  // draw each face's split, in pink where the other would change the shadow
+  view: View = :se,  // the corner that the picture is seen from
 } where picture_file is not none or table_file is not none, "give --picture, --table or both"
 
 Options is cli.Cli {
   level_file as "LEVEL",
   picture_file as "-p --picture FILE",
   table_file as "-t --table FILE",
+  diagonals as "-d --diagonals",
   view as "--view"
 }
 
@@ -68,7 +70,7 @@ fn run(options: Options) {
   }
 
   if options.picture_file is some(svg) {
-    style = Style { view: options.view, palette: grid.palette }
+    style = Style { view: options.view, palette: grid.palette, shows_diagonals: options.diagonals }
     io.save_or_print(svg.path(), add => picture.write(faces, style, add)) catch e {
       fail Failure.write_failed("the picture wasn't written: {e.unquoted()}")
     }

@@ -90,6 +90,13 @@ test "an open top is drawn in the color that the level gives it" with scenarios 
   })
 }
 
+test "diagonals are drawn only on request" with scenarios {
+  with_tool(() => {
+    expect run_command("lone -p -").stdout.count("<line ") == 0
+    expect run_command("lone -p - --diagonals").stdout.count("<line ") == 3
+  })
+}
+
 test "a run with no output is refused" with scenarios {
   with_tool(() => {
     outcome = run_command("lone")

@@ -41,6 +41,12 @@ pub fn split(corners: Corners) -> Split {
   if corners[1] + corners[3] < corners[0] + corners[2] { :from_1 } else { :from_0 }
 }
 
+// Whether the other split would shade the quad differently. The middle of a quad is on both
+// diagonals, and gets half the total of the one that's chosen.
+pub fn split_matters(corners: Corners) -> Bool {
+  corners[0] + corners[2] != corners[1] + corners[3]
+}
+
 // The shadow of a quad's only dark corner isn't smeared along the diagonal to the far corner.
 pub proof fn a_lone_shadow_stays_in_its_triangle(dark: Occlusion) {
   require dark > 0

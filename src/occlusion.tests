@@ -19,3 +19,8 @@ test "a quad is split along its lighter diagonal" {
 test "four equal corners always get the same split" (value: Occlusion) {
   expect split([value; 4]) == :from_0
 }
+
+test "the split matters unless the shadow is one even ramp" {
+  expect not split_matters([2, 2, 2, 2]) and not split_matters([0, 0, 2, 2])
+  expect split_matters([0, 0, 0, 1]) and split_matters([1, 2, 1, 2])
+}

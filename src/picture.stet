@@ -11,9 +11,10 @@ import ./shade { Vertex }
 import ./side { Corner, Side }
 
 const background = "#1d2330"
+const seam_color = "#ff2d75"
 const margin = camera.edge_length
 
-pub data Style { view: View = :se, palette: Palette = Map() }
+pub data Style { view: View = :se, palette: Palette = Map(), shows_diagonals: Bool = false }
 
 // All that decides how a face looks.
 data Tile { side: Side, material: Material, corners: Corners, split: Split }
@@ -81,7 +82,25 @@ fn definition(lens: Camera, style: Style, tile: Tile, id: Str) -> Text {
     text.add(triangle(vertices, colors, "{id}-{half}"))
   }
 
+  if style.shows_diagonals { text.add(wireframe(tile, outline)) }
   text + "</g></defs>\n"
+}
+
+// This is part of the tile, so a nearer face hides it. A diagonal stands out where the other split
+// would change the shadow.
+fn wireframe(tile: Tile, outline: [Spot; 4]) -> Text {
+  [start, _, end] = triangles(tile.split)[0]
+  pen = if occlusion.split_matters(tile.corners) {
+    "stroke='{seam_color}' stroke-width='1.2'"
+  } else {
+    "stroke='#fff' stroke-opacity='0.55' stroke-width='0.6'"
+  }
+
+  """
+    <path d='M{points(outline)}z' fill='none' stroke='#000' stroke-opacity='0.3' stroke-width='0.6'/>
+    <line {ends(outline[start], outline[end])} {pen}/>
+
+    """
 }
 
 // `colors` has one for each value of occlusion.
@@ -99,8 +118,11 @@ fn triangle(vertices: [Vertex; 3], colors: [Text; 4], gradient_id: Str) -> Text 
 
 // Without the stroke, antialiasing leaves hairlines between triangles, which look like seams.
 fn polygon(spots: [Spot], paint: Str) -> Text {
-  points = spots.map(spot => "{number(spot.x)},{number(spot.y)}").join(" ")
-  "<polygon points='{points}' fill='{paint}' stroke='{paint}' vector-effect='non-scaling-stroke'/>\n"
+  "<polygon points='{points(spots)}' fill='{paint}' stroke='{paint}' vector-effect='non-scaling-stroke'/>\n"
+}
+
+fn points(spots: [Spot]) -> Text {
+  spots.map(spot => "{number(spot.x)},{number(spot.y)}").join(" ")
 }
 
 fn ends(from: Spot, to: Spot) -> Text {

@@ -74,6 +74,28 @@ test "each face is drawn in order and in the frame, with its own values and spli
   }
 }
 
+test "the switch draws each face's split, and changes nothing else" (sample: Sample, view: View) {
+  (faces, lens) = (bake.faces(samples.level_of(sample)), Camera(view))
+  svg = svg_of(faces, Style { view, shows_diagonals: true })
+  rest =
+    svg.lines().filter(line => not line.starts_with("<line ") and not line.starts_with("<path "))
+  expect rest == svg_of(faces, Style { view }).lines()
+
+  placed = tags(svg, "use")
+  for index, face in view.painting_order(faces) {
+    group = between(svg, "<g id='{attribute(placed[index], "href")[1..]}'>", "</g>")
+    [line] = tags(group, "line") else panic("a face has one diagonal")
+    at = spot_of(placed[index], "x", "y")
+    start = corner_at(lens, face, at + spot_of(line, "x1", "y1"))
+    end = corner_at(lens, face, at + spot_of(line, "x2", "y2"))
+    expect (start, end) == if face.split() == :from_0 { (0, 2) } else { (1, 3) }
+
+    drawn_total = face.corners[start] + face.corners[end]
+    other_total = face.corners.sum() - drawn_total
+    expect (attribute(line, "stroke") == seam_color) == (drawn_total < other_total)
+  }
+}
+
 test "faces that look alike share a tile" {
   svg = svg_of(bake.faces(level.parse("###\n###")), Style {})
   expect svg.count("<g ") == 3 and svg.count("<use ") == 11
