@@ -58,6 +58,7 @@ pub fn View.painting_order(self, faces: [Face]) -> List<Face> {
     if @nearness(face.at) > @nearness(kept.at) { kept = face }
   }
 
-  // Voxels that are equally near never overlap in the picture, so ties can go either way.
-  nearest.values().sorted_by(face => @nearness(face.at))
+  // Voxels that are equally near never overlap in the picture, but their edges touch. Painting a
+  // voxel's sides in a fixed order keeps a long edge from jogging by the width of a stroke.
+  nearest.values().sorted_by(face => (@nearness(face.at), Int(face.side)))
 }

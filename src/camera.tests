@@ -24,6 +24,12 @@ test "a voxel that's straight behind another isn't painted" {
   expect painted.map(face => face.material) == ['b', 'b', 'b']
 }
 
+test "a voxel's sides are painted in a fixed order, whatever was behind them" {
+  painted = View.se.painting_order(bake.faces(level.parse("aa\n\n..\n.b")))
+  expect painted.filter(face => face.material == 'b').map(face => face.side)
+    == [:east, :top, :south]
+}
+
 // Rays are measured in sixths of a voxel.
 fn cell_of(sixths: Point) -> Point {
   Point { x: sixths.x.floor_div(6), y: sixths.y.floor_div(6), z: sixths.z.floor_div(6) }
