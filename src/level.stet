@@ -50,7 +50,7 @@ pub fn parse(text: Str) -> Level {
   for index, written in text.lines() {
     line = written.trim_end()
     if line.starts_with("//") { continue }
-    if line.contains(" = ") {
+    if is_meant_as_color(line) {
       parse_color(edit palette, line, index + 1)
     } else if not line.is_empty() {
       layer.push(parse_row(line, index + 1))
@@ -61,6 +61,12 @@ pub fn parse(text: Str) -> Level {
 
   if not layer.is_empty() { layers.push(layer) }
   Level { layers, palette }
+}
+
+// A color that lacks its spaces is refused, since as a row it would quietly shift the whole layer.
+fn is_meant_as_color(line: Str) -> Bool {
+  if line.contains(" = ") { return true }
+  line.size == "b=#c9694a".size and color_entry(line.replace("=#", " = #")) is not none
 }
 
 fn parse_color(edit palette: Palette, line: Str, line_number: Int) {

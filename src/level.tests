@@ -38,6 +38,9 @@ test "a color that's written wrongly is refused" {
   expect parse(line) fails Mistake { line: 1, column: 1, problem: :bad_color }
 }
 
+expect parse("b=#c9694a") fails Mistake { line: 1, column: 1, problem: :bad_color }
+expect parse("#=#######").layers[0][0].size == 9
+
 expect parse("b = #123456\nb = #654321") fails Mistake {
   line: 2,
   column: 1,
