@@ -14,3 +14,14 @@
 5. Shadow never jumps where two faces of one flat floor or wall meet.
 6. The picture shows the nearest faces, lit by the same values and splits that the table has.
 7. My level file is never overwritten.
+
+## Other rules
+- Rows and layers may differ in size. They line up at the north-west corner, and what's missing is air.
+- Several blank lines count as one, so a layer of air is written as a single `.`. Comments and colors don't end a layer, and blank space at the end of a line is ignored.
+- A character can be given only one color. Without one, `#` is pale stone, and any other has a fixed hue that depends only on the character.
+- A color that lacks its spaces, such as `b=#c9694a`, is refused and not read as a row.
+- A level with no solid voxel gives a table with no rows and an empty picture.
+- The table's rows are ordered by y, z, x, and then side in README.md's order. A material of `,` or `"` is quoted.
+- In the picture, tops are brightest, then south and north walls, and then east and west ones. That isn't in the table.
+- A run is refused before it writes anything if the two outputs name the same file, or are both `-`.
+- Each output is replaced whole, the table first. So if the picture can't be written, the table is already the new one.
