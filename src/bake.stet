@@ -6,7 +6,11 @@ import ./side { Corner, Side, is_right, is_upper }
 pub data Face { at: Point, side: Side, material: Material, corners: Corners }
 
 // The split is worked out from the corners each time, so that it can't disagree with them.
-pub fn Face.split(self) -> Split { occlusion.split(@corners) }
+pub fn Face.split(self) -> Split {
+  claim (result == :from_0) == (@corners[0] + @corners[2] <= @corners[1] + @corners[3])
+
+  occlusion.split(@corners)
+}
 
 // The faces are ordered by y, z, x and side.
 pub fn faces(level: Level) -> List<Face> {
