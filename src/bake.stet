@@ -26,8 +26,6 @@ pub fn faces(level: Level) -> List<Face> {
     invariant is_done_before(level, found, 0, y, 0)
 
     for z, row in layer {
-      invariant is_done_before(level, found, 0, y, z)
-
       for x in 0..row.size {
         invariant is_done_before(level, found, x, y, z)
 
@@ -47,7 +45,6 @@ fn voxel_faces(level: Level, at: Point) -> List<Face> {
 
   var found = List<Face>()
   for done, side in Side.all {
-    invariant every face in found { face.at == at and is_baked(level, face) }
     invariant every other: Side {
       copies(found, at, other)
         == if Int(other) < done and is_exposed(level, at, other) { 1 } else { 0 }
