@@ -1,5 +1,4 @@
 // The isometric camera: where points land in the picture, and which faces are drawn in what order.
-import arrays
 import vectors { vec2, vec3 }
 import extra/space { Mat3 }
 import ./bake { Face }
@@ -41,8 +40,8 @@ pub fn Camera.project(self, point: Point) -> Spot {
 }
 
 // A side's four corners in the picture, measured from its voxel's own spot.
-pub fn Camera.outline(self, side: Side) -> [Spot; 4] {
-  arrays.map([0, 1, 2, 3], corner => @project(side.vertex(corner)))
+pub fn Camera.outline(self, side: Side) -> List<Spot> {
+  [0, 1, 2, 3].map(corner => @project(side.vertex(corner)))
 }
 
 fn View.nearness(self, point: Point) -> Int { point.x * @x + point.y + point.z * @z }

@@ -1,5 +1,4 @@
 // Draws the baked faces as SVG. Faces that look alike share one tile, which is defined once.
-import arrays
 import shading { Rgb }
 import vectors { Vec3 }
 import extra/space { Bounds }
@@ -57,8 +56,8 @@ fn opening(lens: Camera, painted: [Face]) -> Text {
 
   if painted.is_empty() { bounds = bounds.expand_to_point(Vec3.zero()) }
   frame = bounds.expand(margin)
-  [x, y, width, height] =
-    arrays.map([frame.low.x, frame.low.y, frame.size().x, frame.size().y], number)
+  (x, y) = (number(frame.low.x), number(frame.low.y))
+  (width, height) = (number(frame.size().x), number(frame.size().y))
   """
     <svg xmlns='http://www.w3.org/2000/svg' viewBox='{x} {y} {width} {height}' style='background:{background}' stroke-width='1.5' stroke-linejoin='round'>
     <rect x='{x}' y='{y}' width='{width}' height='{height}' fill='{background}'/>
@@ -75,10 +74,10 @@ table triangles(split: Split) -> [[Corner; 3]; 2] {
 fn definition(lens: Camera, style: Style, tile: Tile, id: Str) -> Text {
   outline = lens.outline(tile.side)
   base = shade.base_color(style.palette, tile.material)
-  colors = arrays.map([0, 1, 2, 3], value => hex(shade.lit(base, tile.side, u8(value))))
+  colors = [0, 1, 2, 3].map(value => hex(shade.lit(base, tile.side, u8(value))))
   var text = "<defs><g id='{id}'>\n"
   for half, corners in triangles(tile.split) {
-    vertices = arrays.map(corners, i => Vertex { spot: outline[i], occlusion: tile.corners[i] })
+    vertices = corners.map(i => Vertex { spot: outline[i], occlusion: tile.corners[i] })
     text.add(triangle(vertices, colors, "{id}-{half}"))
   }
 
@@ -88,7 +87,7 @@ fn definition(lens: Camera, style: Style, tile: Tile, id: Str) -> Text {
 
 // This is part of the tile, so a nearer face hides it. A diagonal stands out where the other split
 // would change the shadow.
-fn wireframe(tile: Tile, outline: [Spot; 4]) -> Text {
+fn wireframe(tile: Tile, outline: [Spot]) -> Text {
   [start, _, end] = triangles(tile.split)[0]
   pen = if occlusion.split_matters(tile.corners) {
     "stroke='{seam_color}' stroke-width='1.2'"
@@ -104,9 +103,10 @@ fn wireframe(tile: Tile, outline: [Spot; 4]) -> Text {
 }
 
 // `colors` has one for each value of occlusion.
-fn triangle(vertices: [Vertex; 3], colors: [Text; 4], gradient_id: Str) -> Text {
-  spots = vertices.map(vertex => vertex.spot)
-  ramp = shade.ramp(vertices) else return polygon(spots, colors[vertices[0].occlusion])
+fn triangle(vertices: [Vertex], colors: [Text], gradient_id: Str) -> Text {
+  [a, b, c] = vertices else panic("a triangle has three vertices")
+  spots = [a.spot, b.spot, c.spot]
+  ramp = shade.ramp(a, b, c) else return polygon(spots, colors[a.occlusion])
   """
     <linearGradient id='{gradient_id}' gradientUnits='userSpaceOnUse' {ends(ramp.open, ramp.occluded)}>
     <stop offset='0' stop-color='{colors[0]}'/><stop offset='0.3333' stop-color='{colors[1]}'/>

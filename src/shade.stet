@@ -42,8 +42,7 @@ pub data Vertex { spot: Spot, occlusion: Occlusion }
 pub data Ramp { open: Spot, occluded: Spot }
 
 // This blends a triangle's three values just as a GPU does. It's none if they're all equal.
-pub fn ramp(triangle: [Vertex; 3]) -> Ramp? {
-  [a, b, c] = triangle
+pub fn ramp(a: Vertex, b: Vertex, c: Vertex) -> Ramp? {
   if a.occlusion == b.occlusion and a.occlusion == c.occlusion { return none }
 
   (to_b, to_c) = (b.spot - a.spot, c.spot - a.spot)

@@ -1,4 +1,3 @@
-import arrays
 import ./camera { Camera, View }
 
 test "an open top face has its base color" (material: Material) {
@@ -15,8 +14,8 @@ test "each step of occlusion is darker than the last" (material: Material, facin
 
 test "a ramp gives each vertex its own value" (view: View, facing: Side, values: [Occlusion; 3]) {
   outline = Camera(view).outline(facing)
-  triangle = arrays.map([0, 1, 2], i => Vertex { spot: outline[i], occlusion: values[i] })
-  found = ramp(triangle) else {
+  triangle = [0, 1, 2].map(i => Vertex { spot: outline[i], occlusion: values[i] })
+  found = ramp(triangle[0], triangle[1], triangle[2]) else {
     expect values == [values[0]; 3]
     return
   }
