@@ -2,6 +2,7 @@
 import server/scenarios {
   CommandResult, check_all_or_nothing, check_concurrent, read_file, run_command, write_file,
 }
+import ./model
 
 const lone_table = """
   x,y,z,side,material,ao0,ao1,ao2,ao3,split
@@ -33,6 +34,17 @@ test "the table is saved or printed" with scenarios {
     expect read_file("out.csv") == lone_table
     expect run_command("lone -t -") == CommandResult { stdout: lone_table }
     expect run_command("nook -t -").stdout.contains("\n1,0,1,top,#,1,0,1,3,0\n")
+  })
+}
+
+test "a level's text gives the whole table that a plain model does" (seed: u64) with scenarios {
+  drawn = model.drawing(seed, 12)
+  with_tool(() => {
+    write_file("level", drawn.text)
+    expect run_command("level -t -") == CommandResult { stdout: drawn.csv() }
+    expect run_command("level -t out.csv") == CommandResult {}
+    expect read_file("out.csv") == drawn.csv()
+    expect read_file("level") == drawn.text
   })
 }
 
