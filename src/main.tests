@@ -3,6 +3,7 @@ import server/scenarios {
   CommandResult, check_all_or_nothing, check_concurrent, read_file, run_command, write_file,
 }
 import ./model
+import ./pixels
 
 const lone_table = """
   x,y,z,side,material,ao0,ao1,ao2,ao3,split
@@ -93,6 +94,36 @@ test "one run writes both outputs, and the view changes only the picture" with s
     expect read_file("out.svg") != run_command("nook -p - --view nw").stdout
     expect read_file("out.csv") == run_command("nook -t - --view nw").stdout
   })
+}
+
+fn expect_picture(drawn: model.Drawing, option: Str, view: Str) {
+  with_tool(() => {
+    write_file("level", drawn.text)
+    outcome = run_command("level -p -{option}")
+    expect outcome.exit_code == 0 and outcome.stderr == ""
+    expected = pixels.of_table(drawn.csv(), drawn.colors, view)
+    expect pixels.first_difference(pixels.of_svg(outcome.stdout), expected) is none
+  })
+}
+
+test "the picture is what an engine with a depth buffer would draw from the table" (
+  seed: u64,
+  view: View,
+) with scenarios {
+  expect_picture(model.drawing(seed, 7), " --view {view.name}", view.name)
+}
+
+test "each view of a larger level is seen from the corner that it names" with scenarios {
+  (option, view) = each(
+    ("", "se"),
+    (" --view se", "se"),
+    (" --view sw", "sw"),
+    (" --view nw", "nw"),
+    (" --view ne", "ne"),
+  )
+  drawn = model.drawing(1, 24)
+  expect drawn.voxels.size > 2000 and 0 < drawn.colors.size
+  expect_picture(drawn, option, view)
 }
 
 test "an open top is drawn in the color that the level gives it" with scenarios {

@@ -63,12 +63,12 @@ pub fn drawing(seed: u64, longest: Int) -> Drawing {
 
 // README.md's table of sides.
 pub table Facing | normal: Place | corners: [Place; 4] {
-  east   | [1, 0, 0]  | [[1, 0, 1], [1, 0, 0], [1, 1, 0], [1, 1, 1]]
-  west   | [-1, 0, 0] | [[0, 0, 0], [0, 0, 1], [0, 1, 1], [0, 1, 0]]
-  top    | [0, 1, 0]  | [[0, 1, 1], [1, 1, 1], [1, 1, 0], [0, 1, 0]]
-  bottom | [0, -1, 0] | [[0, 0, 0], [1, 0, 0], [1, 0, 1], [0, 0, 1]]
-  south  | [0, 0, 1]  | [[0, 0, 1], [1, 0, 1], [1, 1, 1], [0, 1, 1]]
-  north  | [0, 0, -1] | [[1, 0, 0], [0, 0, 0], [0, 1, 0], [1, 1, 0]]
+  east           | [1, 0, 0]     | [[1, 0, 1], [1, 0, 0], [1, 1, 0], [1, 1, 1]]
+  west           | [-1, 0, 0]    | [[0, 0, 0], [0, 0, 1], [0, 1, 1], [0, 1, 0]]
+  top            | [0, 1, 0]     | [[0, 1, 1], [1, 1, 1], [1, 1, 0], [0, 1, 0]]
+  bottom         | [0, -1, 0]    | [[0, 0, 0], [1, 0, 0], [1, 0, 1], [0, 0, 1]]
+  south          | [0, 0, 1]     | [[0, 0, 1], [1, 0, 1], [1, 1, 1], [0, 1, 1]]
+  north          | [0, 0, -1]    | [[1, 0, 0], [0, 0, 0], [0, 1, 0], [1, 1, 0]]
 }
 
 pub fn plus(a: Place, b: Place) -> Place { [a[0] + b[0], a[1] + b[1], a[2] + b[2]] }
@@ -91,7 +91,12 @@ pub fn Drawing.csv(self) -> Text {
   var text = "x,y,z,side,material,ao0,ao1,ao2,ao3,split\n"
   for at in @voxels.keys().sorted_by(at => (at[1], at[2], at[0])) {
     plain = "{Char(@voxels[at])}"
-    material = if plain == "," or plain == `"` { `"` + plain.replace(`"`, `""`) + `"` } else { plain }
+    material = if plain == "," or plain == `"` {
+      `"` + plain.replace(`"`, `""`) + `"`
+    } else {
+      plain
+    }
+
     for facing in Facing.all {
       if @voxels.has(plus(at, facing.normal)) { continue }
       ao = facing.corners.map(corner => @occlusion(at, facing, corner))

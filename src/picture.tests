@@ -1,30 +1,12 @@
 // These tests read the SVG back as a viewer would, and compare it with the baked faces.
 import vectors { vec2 }
 import ./samples { Sample }
+import ./svg_reader { attribute, between, floats, spot_of, tags }
 
 fn svg_of(faces: [Face], style: Style) -> Text {
   var bytes = List<u8>()
   write(faces, style, piece => bytes.extend(piece))
   bytes.into_text() else panic("an SVG is text")
-}
-
-fn between(text: Str, start: Str, end: Str) -> Text {
-  (_, some(rest)) = text.cut_text(start) else panic("no {start} in {text}")
-  rest.cut_text(end).0
-}
-
-fn attribute(tag: Str, name: Str) -> Text { between(tag, " {name}='", "'") }
-
-fn floats(text: Str) -> List<F64> {
-  text.replace(",", " ").words().map(word => word.to_float() else panic("{word} isn't a number"))
-}
-
-fn spot_of(tag: Str, x: Str, y: Str) -> Spot {
-  vec2(floats(attribute(tag, x))[0], floats(attribute(tag, y))[0])
-}
-
-fn tags(text: Str, name: Str) -> List<Str> {
-  text.lines().filter(line => line.starts_with("<{name} "))
 }
 
 // The color that a polygon's fill has at one of its vertices, where a gradient has to be at a stop.
