@@ -92,14 +92,14 @@ fn step(from: Point, edge: Point, is_forward: Bool) -> Point {
 // The rest of this file says what the bake has to give. It finds a corner's neighbors from where
 // the vertex is, and shares neither the edges nor the cell lookup with the code above.
 
-spec fn solid(level: Level, x: Int, y: Int, z: Int) -> Bool {
+pub spec fn solid(level: Level, x: Int, y: Int, z: Int) -> Bool {
   0 <= y < level.layers.size
     and 0 <= z < level.layers[y].size
     and 0 <= x < level.layers[y][z].size
     and level.layers[y][z][x] is not none
 }
 
-spec fn is_exposed(level: Level, at: Point, side: Side) -> Bool {
+pub spec fn is_exposed(level: Level, at: Point, side: Side) -> Bool {
   solid(level, at.x, at.y, at.z)
     and not solid(level, at.x + side.normal.x, at.y + side.normal.y, at.z + side.normal.z)
 }
@@ -137,7 +137,7 @@ spec fn expected_occlusion(level: Level, at: Point, side: Side, corner: Corner) 
   }
 }
 
-spec fn is_baked(level: Level, face: Face) -> Bool {
+pub spec fn is_baked(level: Level, face: Face) -> Bool {
   is_exposed(level, face.at, face.side)
     and level.layers[face.at.y][face.at.z][face.at.x] == face.material
     and every corner in 0..4 {
@@ -145,7 +145,7 @@ spec fn is_baked(level: Level, face: Face) -> Bool {
     }
 }
 
-spec fn copies(found: [Face], at: Point, side: Side) -> Int {
+pub spec fn copies(found: [Face], at: Point, side: Side) -> Int {
   found.count(face => face.at == at and face.side == side)
 }
 

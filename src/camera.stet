@@ -1,4 +1,6 @@
 // The isometric camera: where points land in the picture, and which faces are drawn in what order.
+part sight
+
 import vectors { vec2, vec3 }
 import extra/space { Mat3 }
 import ./bake { Face }
@@ -49,8 +51,29 @@ fn View.nearness(self, point: Point) -> Int { point.x * @x + point.y + point.z *
 // Returns the faces to paint, farthest first. Of those that have the very same outline in the
 // picture only the nearest is kept, so a picture grows with its area and not the level's volume.
 pub fn View.painting_order(self, faces: [Face]) -> List<Face> {
+  claim every face in result { faces.has(face) and looks_at_camera(self, face.side) }
+  claim every face in faces {
+    if looks_at_camera(self, face.side) {
+      any other in result { hides(self, other, face) }
+    }
+  }
+
+  claim every i in 0..result.size {
+    every j in 0..i { depth(self, result[j].at) <= depth(self, result[i].at) }
+  }
+
   var nearest = Map<(Int, Int, Side), Face>()
-  for face in faces {
+  for done, face in faces {
+    invariant every key, kept in nearest {
+      faces.has(kept) and looks_at_camera(self, kept.side) and is_keyed_by(self, kept, key)
+    }
+
+    invariant every seen in faces[..done] {
+      if looks_at_camera(self, seen.side) {
+        any _key, kept in nearest { hides(self, kept, seen) }
+      }
+    }
+
     if @nearness(face.side.normal) < 0 { continue }
     line_of_sight = (face.at.x - face.at.y * @x, face.at.z - face.at.y * @z, face.side)
     edit kept = nearest.get_or_insert(line_of_sight, face)
@@ -60,4 +83,44 @@ pub fn View.painting_order(self, faces: [Face]) -> List<Face> {
   // Voxels that are equally near never overlap in the picture, but their edges touch. Painting a
   // voxel's sides in a fixed order keeps a long edge from jogging by the width of a stroke.
   nearest.values().sorted_by(face => (@nearness(face.at), Int(face.side)))
+}
+
+// The rest of this file says what the picture has to show. It goes by the views' and the sides'
+// names, and shares neither the signs nor the normals with the code above.
+
+// How far east and south a line toward the camera goes while it rises by `rise`.
+spec fn eastward(view: View, rise: Int) -> Int {
+  if view is :se | :ne { rise } else { -rise }
+}
+
+spec fn southward(view: View, rise: Int) -> Int {
+  if view is :se | :sw { rise } else { -rise }
+}
+
+spec fn looks_at_camera(view: View, side: Side) -> Bool {
+  match side {
+    :top => true
+    :bottom => false
+    :east => view is :se | :ne
+    :west => view is :sw | :nw
+    :south => view is :se | :sw
+    :north => view is :ne | :nw
+  }
+}
+
+spec fn depth(view: View, at: Point) -> Int { eastward(view, at.x) + at.y + southward(view, at.z) }
+
+// Whether `front` has the same outline as `back` in the picture, and is at least as near.
+spec fn hides(view: View, front: Face, back: Face) -> Bool {
+  rise = front.at.y - back.at.y
+  front.side == back.side
+    and rise >= 0
+    and front.at.x == back.at.x + eastward(view, rise)
+    and front.at.z == back.at.z + southward(view, rise)
+}
+
+spec fn is_keyed_by(view: View, face: Face, key: (Int, Int, Side)) -> Bool {
+  key.0 == face.at.x - eastward(view, face.at.y)
+    and key.1 == face.at.z - southward(view, face.at.y)
+    and key.2 == face.side
 }
