@@ -1,4 +1,5 @@
 // A voxel level, and the text that it's written in.
+part level_format
 
 // A place in the grid, or a step through it. x is east, y is up and z is south. The voxel at a
 // point fills the cube from there to one more on each axis.
@@ -46,8 +47,16 @@ pub data Mistake { line: Int, column: Int, problem: Problem }
 
 // Layers are written from the bottom up, with blank lines between them.
 pub fn parse(text: Str) -> Level {
+  claim succeeds == is_valid(text.lines())
+  claim if succeeds { is_written_as(result, text.lines()) }
+
   var layers = List<List<Row>>(), layer = List<Row>(), palette = Palette()
-  for index, written in text.lines() {
+  lines = text.lines()
+  for index, written in lines {
+    invariant is_valid(lines[..index])
+    invariant has_colors_of(palette, lines[..index])
+    invariant are_paragraphs_of(layers, layer, lines[..index])
+
     line = written.trim_end()
     if line.starts_with("//") { continue }
     if is_meant_as_color(line) {
@@ -65,6 +74,8 @@ pub fn parse(text: Str) -> Level {
 
 // A color that lacks its spaces is refused, since as a row it would quietly shift the whole layer.
 fn is_meant_as_color(line: Str) -> Bool {
+  claim result == looks_like_color(line)
+
   if line.contains(" = ") { return true }
   line.size == "b=#c9694a".size and color_entry(line.replace("=#", " = #")) is not none
 }
@@ -80,12 +91,20 @@ fn parse_color(edit palette: Palette, line: Str, line_number: Int) {
 }
 
 fn color_entry(line: Str) -> (Material, u32)? {
+  claim (result is not none) == is_color(line)
+  claim if result is some((material, color)) {
+    material == line[0] and color == value_of_digits(line.bytes[5..], 16)
+  }
+
   (name, some(digits)) = line.cut_text(" = #") else return none
   if name.size != 1 or digits.size != 6 { return none }
   (try Material.of(name[0]), u32(try digits.parse_digits(16)))
 }
 
 fn parse_row(line: Str, line_number: Int) -> Row {
+  claim succeeds == is_row(line)
+  claim if succeeds { result == cells(line) }
+
   var row = Row()
   for index, byte in line.bytes {
     material = Material.of(byte)
