@@ -12,8 +12,8 @@ pub fn Face.split(self) -> Split {
   occlusion.split(@corners)
 }
 
-// The faces are ordered by y, z, x and side.
 pub fn faces(level: Level) -> List<Face> {
+  claim is_in_order(result)
   claim every face in result { is_baked(level, face) }
   claim every at: Point {
     every side: Side {
@@ -24,10 +24,14 @@ pub fn faces(level: Level) -> List<Face> {
   var found = List<Face>()
   for y, layer in level.layers {
     invariant is_done_before(level, found, 0, y, 0)
+    invariant is_in_order(found), every face in found { face.at.y < y }
 
     for z, row in layer {
+      invariant is_in_order(found), every face in found { is_before(face.at, 0, y, z) }
+
       for x in 0..row.size {
         invariant is_done_before(level, found, x, y, z)
+        invariant is_in_order(found), every face in found { is_before(face.at, x, y, z) }
 
         found.append(voxel_faces(level, Point { x, y, z }))
       }
@@ -38,6 +42,7 @@ pub fn faces(level: Level) -> List<Face> {
 }
 
 fn voxel_faces(level: Level, at: Point) -> List<Face> {
+  claim is_in_order(result)
   claim every face in result { face.at == at and is_baked(level, face) }
   claim every side: Side {
     copies(result, at, side) == if is_exposed(level, at, side) { 1 } else { 0 }
@@ -45,6 +50,7 @@ fn voxel_faces(level: Level, at: Point) -> List<Face> {
 
   var found = List<Face>()
   for done, side in Side.all {
+    invariant is_in_order(found), every face in found { face.at == at and rank(face.side) < done }
     invariant every other: Side {
       copies(found, at, other)
         == if Int(other) < done and is_exposed(level, at, other) { 1 } else { 0 }
@@ -149,11 +155,36 @@ pub spec fn copies(found: [Face], at: Point, side: Side) -> Int {
   found.count(face => face.at == at and face.side == side)
 }
 
+spec fn is_before(at: Point, x: Int, y: Int, z: Int) -> Bool {
+  at.y < y or (at.y == y and (at.z < z or (at.z == z and at.x < x)))
+}
+
+spec fn rank(side: Side) -> Int {
+  match side {
+    :east => 0
+    :west => 1
+    :top => 2
+    :bottom => 3
+    :south => 4
+    :north => 5
+  }
+}
+
+// By y, z, x, and then side in README.md's order.
+spec fn is_in_order(found: [Face]) -> Bool {
+  every later in 0..found.size {
+    every earlier in 0..later {
+      (a, b) = (found[earlier], found[later])
+      is_before(a.at, b.at.x, b.at.y, b.at.z) or (a.at == b.at and rank(a.side) < rank(b.side))
+    }
+  }
+}
+
 spec fn is_done_before(level: Level, found: [Face], x: Int, y: Int, z: Int) -> Bool {
   (every face in found { is_baked(level, face) }) and every at: Point {
     every side: Side {
-      is_earlier = at.y < y or (at.y == y and (at.z < z or (at.z == z and at.x < x)))
-      copies(found, at, side) == if is_earlier and is_exposed(level, at, side) { 1 } else { 0 }
+      copies(found, at, side)
+        == if is_before(at, x, y, z) and is_exposed(level, at, side) { 1 } else { 0 }
     }
   }
 }
