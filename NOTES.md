@@ -23,5 +23,5 @@
 - A level with no solid voxel gives a table with no rows and an empty picture.
 - The table's rows are ordered by y, z, x, and then side in README.md's order. A material of `,` or `"` is quoted.
 - In the picture, tops are brightest, then south and north walls, and then east and west ones. That isn't in the table.
-- A run is refused before it writes anything if the two outputs name the same file, or are both `-`.
+- A run is refused before it writes anything if an output is the level, or the two outputs are one file. That goes for any link to it, even before it exists, and for `-` when standard output leads there, unless that is a terminal or another device. Both outputs can never be `-`.
 - Each output is replaced whole, the table first. So if the picture can't be written, the table is already the new one.

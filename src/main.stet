@@ -1,4 +1,5 @@
 import cli
+import file_details
 import io
 import system
 import ./bake
@@ -38,12 +39,26 @@ fn read_level(file: cli.File) -> Level {
   }
 }
 
-// `is_within` catches two spellings of a file that doesn't exist yet.
+// A place that's none is standard output.
 fn is_same_place(a: Path?, b: Path?) -> Bool {
-  (some(first), some(second)) = (a, b) else return a is none and b is none
-  (io.is_same_file(first, second) or io.is_within(first, second)) catch e {
+  match (a, b) {
+    (none, none) => true
+    (some(path), none) | (none, some(path)) => gets_standard_output(path)
+    (some(first), some(second)) => io.is_same_file(first, second) or is_same_name(first, second)
+  } catch e {
     fail Failure.write_failed(e.unquoted())
   }
+}
+
+// A file that doesn't exist yet may still have two spellings, or a link that a save would follow.
+fn is_same_name(first: Path, second: Path) -> Bool {
+  io.is_within(file_details.resolve_link(first), file_details.resolve_link(second))
+}
+
+// A device doesn't count, since a level may be typed at the terminal that the table is printed on.
+fn gets_standard_output(path: Path) -> Bool {
+  (some(file), some(output)) = (io.stat(path), io.stat("/dev/stdout")) else return false
+  file.is_same_file(output) and file.kind is not :char_device
 }
 
 fn refuse_clashes(options: Options) {

@@ -23,7 +23,42 @@ ln nook.txt hard
 expect_exit 2 nook.txt --table soft
 expect_exit 2 nook.txt --table hard
 expect_exit 2 nook.txt --picture soft
+expect_exit 2 nook.txt --picture hard
+expect_exit 2 soft --table nook.txt
+for option in --table --picture; do
+  code=0
+  "$PROGRAM" nook.txt $option - >> nook.txt 2> err || code=$?
+  [ "$code" = 2 ]
+  grep -qx -- "aobake: $option would overwrite the level" err
+done
 cmp nook.txt before
+
+# No other name for one output lets the other replace it. `expect_exit` prints to the file `out`.
+expect_clash() {
+  expect_exit 2 nook.txt --table "$1" --picture "$2"
+  grep -q "can't go to the same place" err
+  expect_exit 2 nook.txt --table "$2" --picture "$1"
+  grep -q "can't go to the same place" err
+}
+
+ln -s unwritten dangling
+ln -s dangling chained
+expect_clash dangling unwritten
+expect_clash chained unwritten
+expect_clash chained dangling
+[ ! -e unwritten ]
+expect_clash - out
+expect_clash - /dev/stdout
+[ -z "$("$PROGRAM" nook.txt --table - --picture /dev/stdout 2> err)" ]
+grep -q "can't go to the same place" err
+
+# Links and streams that lead to different places are written.
+expect_exit 0 nook.txt --table dangling --picture -
+cmp unwritten nook.csv
+cmp out nook.svg
+cat nook.txt | "$PROGRAM" /dev/stdin --table - --picture /dev/null | cmp - nook.csv
+"$PROGRAM" nook.txt --table /dev/stdout --picture piped.svg | cmp - nook.csv
+"$PROGRAM" nook.txt --table - --picture /dev/null > /dev/null
 
 expect_exit 2 missing --table -
 grep -q 'no such file or folder' err
