@@ -2,11 +2,23 @@ import cli
 import file_details
 import io
 import system
-import ./bake
+import ./bake { Face }
 import ./camera { View }
 import ./face_table
 import ./level { Level }
 import ./picture { Style }
+
+// The only way to change a file is to save an output, once the system has said it isn't the level.
+claim never uses files except [files.read, io.save_or_print]
+
+claim before io.save_or_print(out, _) {
+  any cli.read<Options>(_, _, _, _, _) returned options {
+    match out {
+      some(path) => io.is_same_file(path, options.level_file.path()) returned false
+      none => gets_standard_output(options.level_file.path()) returned false
+    }
+  }
+}
 
 // Bakes ambient occlusion into the corners of a voxel level's faces.
 data Options {
@@ -75,6 +87,28 @@ fn refuse_clashes(options: Options) {
 }
 
 fn run(options: Options) {
+  // Each writer is called once if it's asked for, with the level's own faces and the user's
+  // options.
+  claim before face_table.write(faces, _) { are_baked_from(faces, options.level_file) }
+  claim before picture.write(faces, style, _) {
+    are_baked_from(faces, options.level_file)
+      and style.view == options.view
+      and style.shows_diagonals == options.diagonals
+      and any level.parse(_) returned grid { identical(style.palette, grid.palette) }
+  }
+
+  claim if succeeds {
+    face_table.write.calls.size == (if options.table_file is none { 0 } else { 1 })
+      and picture.write.calls.size == (if options.picture_file is none { 0 } else { 1 })
+  }
+
+  claim if succeeds { io.save_or_print never failed }
+  claim before io.save_or_print(_, _) {
+    if options.table_file is some(csv) and options.picture_file is some(svg) {
+      is_same_place(csv.path(), svg.path()) returned false
+    }
+  }
+
   grid = read_level(options.level_file)
   refuse_clashes(options)
   faces = bake.faces(grid)
@@ -88,6 +122,16 @@ fn run(options: Options) {
     style = Style { view: options.view, palette: grid.palette, shows_diagonals: options.diagonals }
     io.save_or_print(svg.path(), add => picture.write(faces, style, add)) catch e {
       fail Failure.write_failed("the picture wasn't written: {e.unquoted()}")
+    }
+  }
+}
+
+// Whether these faces are the whole bake of what was read from the file.
+spec fn are_baked_from(faces: [Face], file: cli.File) -> Bool {
+  any io.read(from, _) returned bytes {
+    from == file.path() and any level.parse(text) returned grid {
+      text == bytes.utf8_lossy()
+        and any bake.faces(source) returned baked { identical(source, grid) and baked == faces }
     }
   }
 }
