@@ -56,14 +56,16 @@ fn is_same_place(a: Path?, b: Path?) -> Bool {
   match (a, b) {
     (none, none) => true
     (some(path), none) | (none, some(path)) => gets_standard_output(path)
-    (some(first), some(second)) => io.is_same_file(first, second) or is_same_name(first, second)
+    (some(first), some(second)) => io.is_same_file(first, second) or is_same_new_file(first, second)
   } catch e {
     fail Failure.write_failed(e.unquoted())
   }
 }
 
 // A file that doesn't exist yet may still have two spellings, or a link that a save would follow.
-fn is_same_name(first: Path, second: Path) -> Bool {
+// One that exists isn't resolved, since a pipe such as /dev/fd/63 has no path to resolve to.
+fn is_same_new_file(first: Path, second: Path) -> Bool {
+  if io.stat(first) is not none or io.stat(second) is not none { return false }
   io.is_within(file_details.resolve_link(first), file_details.resolve_link(second))
 }
 

@@ -60,6 +60,11 @@ cat nook.txt | "$PROGRAM" /dev/stdin --table - --picture /dev/null | cmp - nook.
 "$PROGRAM" nook.txt --table /dev/stdout --picture piped.svg | cmp - nook.csv
 "$PROGRAM" nook.txt --table - --picture /dev/null > /dev/null
 
+# The level or an output may be a pipe with no name, as a shell's <(…) and >(…) are.
+cat nook.txt | "$PROGRAM" /dev/fd/3 --table from_pipe.csv 3<&0
+cmp from_pipe.csv nook.csv
+"$PROGRAM" nook.txt --table /dev/fd/3 3>&1 > /dev/null | cmp - nook.csv
+
 expect_exit 2 missing --table -
 grep -q 'no such file or folder' err
 
