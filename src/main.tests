@@ -79,6 +79,14 @@ test "the level is never overwritten" with scenarios {
   })
 }
 
+test "a refused picture leaves the table unwritten too" with scenarios {
+  with_tool(() => {
+    expect run_command("lone -t out.csv -p lone")
+      == refusal(2, "--picture would overwrite the level")
+    expect read_file("out.csv") is none
+  })
+}
+
 test "the picture never overwrites the table" with scenarios {
   with_tool(() => {
     expect run_command("lone {each("-t out -p out", "-t out -p ./out", "-t - -p -")}")
@@ -160,6 +168,22 @@ test "whatever fails, the table is the old one or the new one" with scenarios {
   with_tool(() => {
     write_file("out.csv", "old")
     check_all_or_nothing("nook -t out.csv")
+  })
+}
+
+test "whatever fails, the picture is the old one or the new one" with scenarios {
+  with_tool(() => {
+    write_file("out.svg", "old")
+    check_all_or_nothing("nook -p out.svg")
+  })
+}
+
+test "the table is written first, and the picture only after it" with scenarios {
+  with_tool(() => {
+    expect run_command("lone -t out.csv -p gone/out.svg").exit_code == 3
+    expect read_file("out.csv") == lone_table
+    expect run_command("lone -t gone/out.csv -p out.svg").exit_code == 3
+    expect read_file("out.svg") is none
   })
 }
 

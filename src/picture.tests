@@ -42,6 +42,8 @@ test "each face is drawn in order and in the frame, with its own values and spli
     group = between(svg, "<g id='{attribute(placed[index], "href")[1..]}'>", "</g>")
     var times_used = [0; 4]
     for shape in tags(group, "polygon") {
+      // Or it would look like a seam.
+      expect attribute(shape, "stroke") == attribute(shape, "fill")
       for pair in floats(attribute(shape, "points")).chunks(2) {
         spot = spot_of(placed[index], "x", "y") + vec2(pair[0], pair[1])
         expect frame[0] < spot.x < frame[0] + frame[2] and frame[1] < spot.y < frame[1] + frame[3]
@@ -67,6 +69,7 @@ test "the switch draws each face's split, and changes nothing else" (sample: Sam
   for index, face in view.painting_order(faces) {
     group = between(svg, "<g id='{attribute(placed[index], "href")[1..]}'>", "</g>")
     [line] = tags(group, "line") else panic("a face has one diagonal")
+    expect group.lines().last() == line  // Or the face's own triangles would cover it.
     at = spot_of(placed[index], "x", "y")
     start = corner_at(lens, face, at + spot_of(line, "x1", "y1"))
     end = corner_at(lens, face, at + spot_of(line, "x2", "y2"))
@@ -81,6 +84,14 @@ test "the switch draws each face's split, and changes nothing else" (sample: Sam
 test "faces that look alike share a tile" {
   svg = svg_of(bake.faces(level.parse("###\n###")), Style {})
   expect svg.count("<g ") == 3 and svg.count("<use ") == 11
+}
+
+test "the background fills the frame, and is painted first" {
+  svg = svg_of(bake.faces(level.parse("##")), Style {})
+  [rect] = tags(svg, "rect") else panic("a picture has one background")
+  expect svg.lines()[1] == rect
+  expect ["x", "y", "width", "height"].map(name => attribute(rect, name)).join(" ")
+    == attribute(svg, "viewBox")
 }
 
 test "a level of air is an empty picture" {
