@@ -24,14 +24,12 @@ pub fn faces(level: Level) -> List<Face> {
   var found = List<Face>()
   for y, layer in level.layers {
     invariant is_done_before(level, found, 0, y, 0)
-    invariant is_in_order(found), every face in found { face.at.y < y }
 
     for z, row in layer {
       invariant is_in_order(found), every face in found { is_before(face.at, 0, y, z) }
 
       for x in 0..row.size {
         invariant is_done_before(level, found, x, y, z)
-        invariant is_in_order(found), every face in found { is_before(face.at, x, y, z) }
 
         found.append(voxel_faces(level, Point { x, y, z }))
       }

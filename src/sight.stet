@@ -62,6 +62,7 @@ pub proof fn nothing_solid_is_in_front_of_what_is_shown(
     if painted.first_where(other => hides(sight.view, other, face)) is some(kept) {
       a_hidden_face_is_covered(sight, kept, face, height)
       if painted.last_where(other => covers_spot(other, sight)) is some(shown) {
+        // The faces are sorted by depth, and `shown` is painted no earlier than `kept`.
         prove depth(sight.view, kept.at) <= depth(sight.view, shown.at)
         a_nearer_voxel_has_the_nearer_face(sight, shown, kept)
       }
