@@ -70,6 +70,16 @@ test "a level that can't be read leaves the old table alone" with scenarios {
   })
 }
 
+test "a comment that ends with a lone CR doesn't swallow the rows after it" with scenarios {
+  with_tool(() => {
+    write_file("out.csv", "old")
+    write_file("mac", "// A step.\r##\r\r#\r")
+    expect run_command("mac -t out.csv")
+      == refusal(1, "mac:1:11: a line has to end with LF or CR LF, and not CR alone")
+    expect read_file("out.csv") == "old"
+  })
+}
+
 test "the level is never overwritten" with scenarios {
   with_tool(() => {
     expect run_command("lone -t {each("lone", "./lone")}")
