@@ -49,6 +49,26 @@ test "a level's text gives the whole table that a plain model does" (seed: u64) 
   })
 }
 
+test "a level whose line endings change partway is baked whole, or refused" (seed: u64)
+    with scenarios {
+  drawn = model.drawing(seed, 3)
+  lines = drawn.text.lines()
+  ending = each("\r\n", "\r", "\n\r", "\r\r\n")
+  with_tool(() => {
+    for first_changed in 0..lines.size {
+      var text = ""
+      for index, line in lines {
+        text.add(line + if index < first_changed { "\n" } else { ending })
+      }
+
+      write_file("level", text)
+      outcome = run_command("level -t -")
+      expect (outcome.exit_code, outcome.stdout) == (0, drawn.csv())
+        or (outcome.exit_code, outcome.stdout) == (1, "")
+    }
+  })
+}
+
 test "a level of air has a table with no rows" with scenarios {
   with_tool(() => {
     write_file("air", each("", "..\n"))
