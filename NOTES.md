@@ -18,6 +18,7 @@
 ## Other rules
 - Rows and layers may differ in size. They line up at the north-west corner, and what's missing is air.
 - Several blank lines count as one, so a layer of air is written as a single `.`. Comments and colors don't end a layer, and blank space at the end of a line is ignored.
+- A line ends with LF or CR LF. A CR with more text after it on the line is refused, even in a comment.
 - A character can be given only one color. Without one, `#` is pale stone, and any other has a fixed hue that depends only on the character.
 - A color that lacks its spaces, such as `b=#c9694a`, is refused and not read as a row.
 - A level with no solid voxel gives a table with no rows and an empty picture.

@@ -38,6 +38,7 @@ pub table Problem | message: Str {
   space           | "a row can't have spaces, so write . for air"
   slash           | "a slash isn't a voxel, and a comment needs a line of its own"
   not_printable   | "a voxel has to be a printable ASCII character"
+  lone_cr         | "a line has to end with LF or CR LF, and not CR alone"
   bad_color       | "a color is written as in b = #c9694a"
   second_color    | "this voxel already has a color"
 }
@@ -58,6 +59,7 @@ pub fn parse(text: Str) -> Level {
     invariant are_paragraphs_of(layers, layer, lines[..index])
 
     line = written.trim_end()
+    refuse_lone_cr(line, index + 1)
     if line.starts_with("//") { continue }
     if is_meant_as_color(line) {
       parse_color(edit palette, line, index + 1)
@@ -70,6 +72,13 @@ pub fn parse(text: Str) -> Level {
 
   if not layer.is_empty() { layers.push(layer) }
   Level { layers, palette }
+}
+
+// An editor shows what follows a CR as a new line, so a comment mustn't swallow it.
+fn refuse_lone_cr(line: Str, line_number: Int) {
+  if line.cut('\r') is (before, some(_)) {
+    fail Mistake { line: line_number, column: before.char_count() + 1, problem: :lone_cr }
+  }
 }
 
 // A color that lacks its spaces is refused, since as a row it would quietly shift the whole layer.

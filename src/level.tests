@@ -26,6 +26,9 @@ expect parse("##\n# #") fails Mistake { line: 2, column: 2, problem: :space }
 expect parse("\t#") fails Mistake { line: 1, column: 1, problem: :space }
 expect parse("##// wall") fails Mistake { line: 1, column: 3, problem: :slash }
 expect parse("#\n\n.█") fails Mistake { line: 3, column: 2, problem: :not_printable }
+expect parse("#\n##\r##") fails Mistake { line: 2, column: 3, problem: :lone_cr }
+expect parse("b = #123456\rb") fails Mistake { line: 1, column: 12, problem: :lone_cr }
+expect parse("// é\r#") fails Mistake { line: 1, column: 5, problem: :lone_cr }
 
 test "a color can be given anywhere, and isn't a row" {
   level = parse("# = #0A80ff\n#=\n= = #000001\n==")

@@ -42,7 +42,7 @@ spec fn gives_color(written: Str, material: u8) -> Bool {
 }
 
 spec fn is_valid_line(written: Str) -> Bool {
-  match kind(written) {
+  not written.trim_end().has('\r') and match kind(written) {
     :comment | :blank => true
     :color => is_color(written.trim_end())
     :row => is_row(written.trim_end())
