@@ -1,5 +1,6 @@
 // These tests read the SVG back as a viewer would, and compare it with the baked faces.
 import vectors { vec2 }
+import ./pixels
 import ./samples { Sample }
 import ./svg_reader { attribute, between, floats, spot_of, tags }
 
@@ -79,6 +80,32 @@ test "the switch draws each face's split, and changes nothing else" (sample: Sam
     other_total = face.corners.sum() - drawn_total
     expect (attribute(line, "stroke") == seam_color) == (drawn_total < other_total)
   }
+}
+
+// Each diagonal has to change the face under it by enough to see, at both ends and halfway.
+fn expect_visible_diagonals(color: u32) {
+  faces = bake.faces(level.parse("####\n####\n####\n\n###\n#..#\n\n##\n.#"))
+  svg = svg_of(faces, Style { palette: Map.of_pairs([('#', color)]), shows_diagonals: true })
+  for group in svg.split_text("<g id='").list()[1..] {
+    (line, shape) = (tags(group, "line")[0], tags(group, "polygon")[0])
+    ink = pixels.color_of(attribute(line, "stroke"))
+    opacity = if line.contains("opacity") {
+      floats(attribute(line, "stroke-opacity"))[0]
+    } else {
+      1.0
+    }
+
+    start = pixels.color_of(color_at(group, shape, spot_of(line, "x1", "y1")))
+    end = pixels.color_of(color_at(group, shape, spot_of(line, "x2", "y2")))
+    for under in [start, (start + end) / 2.0, end] {
+      change = (ink - under) * opacity
+      expect change.length() >= 24.0
+    }
+  }
+}
+
+test "diagonals show on snow, and on a pink floor" {
+  expect_visible_diagonals(each(0xffffff, 0xff2d75))
 }
 
 test "faces that look alike share a tile" {

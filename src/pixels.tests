@@ -12,7 +12,7 @@ import ./svg_reader { attribute, between, floats, spot_of, tags }
 type Spot = Vec2<F64>
 
 // Red, green and blue, from 0 to 255.
-type Color = Vec3<F64>
+pub type Color = Vec3<F64>
 
 // The background is left out.
 pub type Pixels = Map<(Int, Int), Color>
@@ -53,7 +53,8 @@ fn blend(stops: [(F64, Color)], at: F64) -> Color {
 // A polygon of a tile. One that has a plain fill has a single stop.
 data Shape { spots: List<Spot>, from: Spot, to: Spot, stops: List<(F64, Color)> }
 
-fn color_of(hex: Str) -> Color {
+pub fn color_of(hex: Str) -> Color {
+  if hex == "#fff" { return color_of("#ffffff") }
   channels =
     [1, 3, 5].map(at => F64(hex[at..at + 2].parse_digits(16) else panic("{hex} isn't hex")))
   vec3(channels[0], channels[1], channels[2])
