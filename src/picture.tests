@@ -82,6 +82,8 @@ test "the switch draws each face's split, and changes nothing else" (sample: Sam
   }
 }
 
+fn color_from(channels: [u32]) -> u32 { (channels[0] << 16) | (channels[1] << 8) | channels[2] }
+
 // Each diagonal has to change the face under it by enough to see, at both ends and halfway.
 fn expect_visible_diagonals(color: u32) {
   faces = bake.faces(level.parse("####\n####\n####\n\n###\n#..#\n\n##\n.#"))
@@ -106,6 +108,20 @@ fn expect_visible_diagonals(color: u32) {
 
 test "diagonals show on snow, and on a pink floor" {
   expect_visible_diagonals(each(0xffffff, 0xff2d75))
+}
+
+test "diagonals show on any color" (channels: [u8; 3]) {
+  expect_visible_diagonals(color_from(channels.map(byte => u32(byte))))
+}
+
+// Drawn colors seldom come near any one ink, so this spreads them evenly.
+test "diagonals show all through the color cube" {
+  steps: List<u32> = [0x00, 0x33, 0x66, 0x99, 0xcc, 0xff]
+  for red in steps {
+    for green in steps {
+      for blue in steps { expect_visible_diagonals(color_from([red, green, blue])) }
+    }
+  }
 }
 
 test "faces that look alike share a tile" {
