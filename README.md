@@ -6,7 +6,7 @@ Bakes soft corner shadow (ambient occlusion) into a voxel level. It writes a tab
     tmp/main examples/courtyard.txt --picture tmp/courtyard.svg --table tmp/courtyard.csv
     tmp/main examples/courtyard.txt --picture tmp/seams.svg --diagonals --view sw
 
-Give `--picture`, `--table` or both, with `-` to print one. `--diagonals` draws each face's split: pink where the other split would change the shadow, and faint white where it wouldn't. `--view` is the corner that the camera is above: `se` (the default), `sw`, `nw` or `ne`.
+Give `--picture`, `--table` or both, with `-` to print one. `--diagonals` draws each face's split: pink where the other split would change the shadow, and faint white where it wouldn't. On a face of nearly the same color, the pink is paler and the white is gray. `--view` is the corner that the camera is above: `se` (the default), `sw`, `nw` or `ne`.
 
 It exits with 1 for a mistake in the level, 2 for a wrong option or a level that can't be read, and 3 for an output that can't be written.
 

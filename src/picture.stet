@@ -1,5 +1,5 @@
 // Draws the baked faces as SVG. Faces that look alike share one tile, which is defined once.
-import shading { Rgb }
+import shading { Rgb, srgb }
 import vectors { Vec3 }
 import extra/space { Bounds }
 import ./bake { Face }
@@ -10,7 +10,8 @@ import ./shade { Vertex }
 import ./side { Corner, Side }
 
 const background = "#1d2330"
-const seam_color = "#ff2d75"
+const seam_color = srgb(0xff2d75)
+const pale_seam_color = srgb(0xffe0ea)
 const margin = camera.edge_length
 
 pub data Style { view: View = :se, palette: Palette = Map(), shows_diagonals: Bool = false }
@@ -74,25 +75,28 @@ table triangles(split: Split) -> [[Corner; 3]; 2] {
 fn definition(lens: Camera, style: Style, tile: Tile, id: Str) -> Text {
   outline = lens.outline(tile.side)
   base = shade.base_color(style.palette, tile.material)
-  colors = [0, 1, 2, 3].map(value => hex(shade.lit(base, tile.side, u8(value))))
+  shades = [0, 1, 2, 3].map(value => shade.lit(base, tile.side, u8(value)))
+  colors = shades.map(color => hex(color))
   var text = "<defs><g id='{id}'>\n"
   for half, corners in triangles(tile.split) {
     vertices = corners.map(i => Vertex { spot: outline[i], occlusion: tile.corners[i] })
     text.add(triangle(vertices, colors, "{id}-{half}"))
   }
 
-  if style.shows_diagonals { text.add(wireframe(tile, outline)) }
+  if style.shows_diagonals { text.add(wireframe(tile, outline, shades)) }
   text + "</g></defs>\n"
 }
 
 // This is part of the tile, so a nearer face hides it. A diagonal stands out where the other split
 // would change the shadow.
-fn wireframe(tile: Tile, outline: [Spot]) -> Text {
+fn wireframe(tile: Tile, outline: [Spot], shades: [Rgb]) -> Text {
   [start, _, end] = triangles(tile.split)[0]
   pen = if occlusion.split_matters(tile.corners) {
-    "stroke='{seam_color}' stroke-width='1.2'"
+    ink = if shows_on(seam_color, shades) { seam_color } else { pale_seam_color }
+    "stroke='{hex(ink)}' stroke-width='1.2'"
   } else {
-    "stroke='#fff' stroke-opacity='0.55' stroke-width='0.6'"
+    ink = if shows_on(shading.white, shades) { shading.white } else { shading.black }
+    "stroke='{hex(ink)}' stroke-opacity='0.55' stroke-width='0.6'"
   }
 
   """
@@ -100,6 +104,14 @@ fn wireframe(tile: Tile, outline: [Spot]) -> Text {
     <line {ends(outline[start], outline[end])} {pen}/>
 
     """
+}
+
+// A level may choose any color, even an ink's own. The eye notices green most, and blue least.
+fn shows_on(ink: Rgb, shades: [Rgb]) -> Bool {
+  shades.all(under => {
+    gap = (ink.to_srgb() - under.to_srgb()).map(channel => channel.abs())
+    0.3 * gap.r + 0.59 * gap.g + 0.11 * gap.b >= 0.16
+  })
 }
 
 // `colors` has one for each value of occlusion.

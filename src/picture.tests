@@ -78,7 +78,7 @@ test "the switch draws each face's split, and changes nothing else" (sample: Sam
 
     drawn_total = face.corners[start] + face.corners[end]
     other_total = face.corners.sum() - drawn_total
-    expect (attribute(line, "stroke") == seam_color) == (drawn_total < other_total)
+    expect (attribute(line, "stroke") == hex(seam_color)) == (drawn_total < other_total)
   }
 }
 
@@ -112,6 +112,15 @@ test "diagonals show on snow, and on a pink floor" {
 
 test "diagonals show on any color" (channels: [u8; 3]) {
   expect_visible_diagonals(color_from(channels.map(byte => u32(byte))))
+}
+
+test "a seam is still the bolder line where it can't be the usual pink" {
+  faces = bake.faces(level.parse("###\n###\n###\n\n#"))
+  svg = svg_of(faces, Style { palette: Map.of_pairs([('#', 0xff2d75)]), shows_diagonals: true })
+  pens = tags(svg, "line").map(line => (attribute(line, "stroke"), attribute(line, "stroke-width")))
+
+  // The east wall is dark enough for the usual pink.
+  expect Set.of(pens) == Set.of([("#ffe0ea", "1.2"), ("#ff2d75", "1.2"), ("#ffffff", "0.6")])
 }
 
 // Drawn colors seldom come near any one ink, so this spreads them evenly.

@@ -54,7 +54,6 @@ fn blend(stops: [(F64, Color)], at: F64) -> Color {
 data Shape { spots: List<Spot>, from: Spot, to: Spot, stops: List<(F64, Color)> }
 
 pub fn color_of(hex: Str) -> Color {
-  if hex == "#fff" { return color_of("#ffffff") }
   channels =
     [1, 3, 5].map(at => F64(hex[at..at + 2].parse_digits(16) else panic("{hex} isn't hex")))
   vec3(channels[0], channels[1], channels[2])
