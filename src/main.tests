@@ -125,6 +125,13 @@ test "the picture never overwrites the table" with scenarios {
   })
 }
 
+test "a table in a missing folder isn't called a clash with the picture" with scenarios {
+  with_tool(() => {
+    expect run_command("lone -t out/t.csv -p out")
+      == refusal(3, "the table wasn't written: out/t.csv: no such file or folder")
+  })
+}
+
 test "one run writes both outputs, and the view changes only the picture" with scenarios {
   with_tool(() => {
     expect run_command("nook -t out.csv -p out.svg") == CommandResult {}
