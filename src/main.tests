@@ -132,6 +132,37 @@ test "a table in a missing folder isn't called a clash with the picture" with sc
   })
 }
 
+// Ways to name an output, each with the plain name of its file. Only dir/old exists.
+const output_names: List<(Text, Text)> = [
+  ("new", "new"),
+  ("./new", "new"),
+  ("dir/../new", "new"),
+  ("newer", "newer"),
+  ("new/below", "new/below"),
+  ("dir/new", "dir/new"),
+  ("dir//new", "dir/new"),
+  ("dir/old", "dir/old"),
+  ("./dir/old", "dir/old"),
+]
+
+test "the outputs clash exactly when they're one file" with scenarios {
+  (table_name, table_file) = output_names[each(0..output_names.size)]
+  (picture_name, picture_file) = output_names[each(0..output_names.size)]
+  with_tool(() => {
+    write_file("dir/old", "old")
+    outcome = run_command("lone -t {table_name} -p {picture_name}")
+    if table_file == picture_file {
+      expect outcome == refusal(2, "--picture and --table can't go to the same place")
+    } else if table_file == "new/below" or picture_file == "new/below" {
+      expect outcome.exit_code == 3
+    } else {
+      expect outcome == CommandResult {}
+      expect read_file(table_file) == lone_table
+      expect read_file(picture_file) == run_command("lone -p -").stdout
+    }
+  })
+}
+
 test "one run writes both outputs, and the view changes only the picture" with scenarios {
   with_tool(() => {
     expect run_command("nook -t out.csv -p out.svg") == CommandResult {}
