@@ -66,7 +66,8 @@ fn is_same_place(a: Path?, b: Path?) -> Bool {
 // One that exists isn't resolved, since a pipe such as /dev/fd/63 has no path to resolve to.
 fn is_same_new_file(first: Path, second: Path) -> Bool {
   if io.stat(first) is not none or io.stat(second) is not none { return false }
-  io.is_within(file_details.resolve_link(first), file_details.resolve_link(second))
+  (a, b) = (file_details.resolve_link(first), file_details.resolve_link(second))
+  io.is_within(a, b) and io.is_within(b, a)
 }
 
 // A device doesn't count, since a level may be typed at the terminal that the table is printed on.
