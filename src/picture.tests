@@ -146,6 +146,15 @@ test "the background fills the frame, and is painted first" {
     == attribute(svg, "viewBox")
 }
 
+test "the strokes that hide hairlines are too thin to hide a face, at any zoom" {
+  svg = svg_of(bake.faces(level.parse("##\n##\n\n#")), Style {})
+  expect 1.0 <= floats(attribute(svg.lines()[0], "stroke-width"))[0] <= 2.0
+  for shape in tags(svg, "polygon") {
+    expect attribute(shape, "vector-effect") == "non-scaling-stroke"
+    expect not shape.contains("stroke-width")
+  }
+}
+
 test "a level of air is an empty picture" {
   expect attribute(svg_of([], Style {}), "viewBox") == "-32 -32 64 64"
 }
