@@ -140,6 +140,13 @@ spec fn are_baked_from(faces: [Face], file: cli.File) -> Bool {
 }
 
 fn main() -> u8 {
+  claim before run(given) {
+    any cli.read<Options>(_, _, _, _, _) returned parsed { given == parsed }
+  }
+
+  // --help also exits with 0, and comes from cli.read as a failure.
+  claim result != 0 or cli.read<Options>(_, _, _, _, _) failed or run returned _
+
   options = cli.read<Options>("aobake") catch e { return cli.report(e) }
   run(options) catch failure {
     return match failure {
