@@ -45,19 +45,20 @@ The corners go counterclockwise as seen from outside. Add these offsets to the r
 
 ## What's proved, and what's tested
 Proved, for every level that fits in memory:
-- **Reading.** A text is accepted exactly when it has no mistake, and then gives the voxels and colors that it spells.
+- **Reading.** A text is accepted exactly when it has no mistake, and then gives the voxels and colors that it spells. A mistyped color with no spaces, such as `b=red`, is a valid row and not a mistake. The proof starts once the file has been read.
 - **The bake** gives each face between a solid voxel and air exactly once, with its voxel's material, and no other face. They're ordered by y, z, x and side.
 - **Corners.** Each one's value follows from its three neighbors as above. Making one of them solid never lightens it, and two faces of one flat floor or wall have the same value at a vertex that they share.
 - **Splits.** A quad is split along the diagonal with the smaller total, and from corner 0 in a tie. So the split never runs through a quad's only dark corner.
 - **The table's text** is the header and then a line for each face, with its values and split. The proof stops where those bytes are handed over to be saved or printed.
 - **The nearest faces.** Where a line of sight meets a solid voxel, the last face on that line in the painting order is a baked one, with nothing solid in front of it. That's for lines a thousandth of a voxel apart, but not those that meet an edge exactly. The proof stops at the order, before any SVG is written.
-- **The command.** Both writers get the whole bake of the file that was read, and the picture's gets the level's colors, the chosen view and the switch. A run that succeeds has called each writer that was asked for, and no save has failed.
+- **The command.** Both writers get the whole bake of the file that was read, and the picture's gets the level's colors, the chosen view and the switch. Apart from `--help`, a run that exits with 0 has called each writer that was asked for, and no save has failed.
 - **The level file.** Only the saving of an output changes a file, and none is saved to a path until the system has said that it isn't the level. That can't stop another program from moving files meanwhile.
 
 Only tested:
-- The direction that each side faces and the corner offsets above, which the proofs take as given. Also reading the options, and the place and wording of a mistake.
-- That the table reaches its file or standard output. Generated levels of up to 12 voxels each way go through the command as text, and the whole table is compared with a plain model's.
+- The direction that each side faces and the corner offsets above, which the proofs take as given. Also reading the options, the exit codes of failures, and the place and wording of a mistake.
+- That each output reaches its own file or standard output. Generated levels of up to 12 voxels each way go through the command as text, and the whole table is compared with a plain model's.
 - Drawing the SVG: where faces land, their shading and their diagonals. The command's picture is compared, pixel by pixel, with what a depth buffer draws from the model's table. That's done from all four views, on generated levels of up to 7 voxels each way that choose colors, and on one larger level.
+- That each diagonal differs visibly from the face under it, whatever the level's colors.
 - That tops are brighter than south and north walls, and those than east and west ones, and that no two uncolored characters have the same color. Some are too close to tell apart, such as `%` and `~`.
 - Recognizing that the two outputs are one file, or that standard output is the level, and that a crash leaves each output old or new.
 
