@@ -7,6 +7,7 @@
 - **Which diagonal wins a tie?** The one from corner 0 to corner 2, in every tie and not only when all four corners are equal.
 - **Should a line be a row or a color when it could be either?** Only the exact form `b=#c9694a` is refused. So `b=#c96` and `b=red` become rows without a warning, and shift the rest of their layer. The real row `#=#bbbbbb` is refused until it's given a `.` at its end.
 - **How large should the picture be?** It has no size of its own, and fits its window. So on a level of more than about 64 voxels across, the diagonals can only be made out in a viewer that zooms.
+- **Should uncolored characters be easier to tell apart?** Their hues are fixed, and about 50 pairs look the same, such as `A` and `c`, or `1` and `h`. Choosing hues by the characters that a level uses would mend that, but would recolor existing levels.
 
 ## Rules that must always hold
 1. A corner's occlusion is a whole number from 0 to 3, and only its two side neighbors and its diagonal neighbor decide it.
