@@ -24,6 +24,8 @@ It exits with 1 for a mistake in the level, 2 for a wrong option or a level that
 
 Layers go from the bottom up (y), with blank lines between them. In a layer, rows go south (z), and a row runs east (x). `.` is air, and any other printable ASCII character but a space or `/` is a solid voxel. A line such as `b = #e0906c` gives a character its base color, and one that starts with `//` is a comment.
 
+Write a color in just that form, with both spaces and six hex digits. A line such as `b=red` or `b=#c96` is read as a row of voxels, with no warning, and shifts the rest of its layer.
+
 ## The table
 It's CSV, with a row for each face that has air in front of it. This is the floor in the corner of the level above:
 
