@@ -7,7 +7,7 @@ import ./camera { Camera, Spot, View }
 import ./level { Material, Palette }
 import ./occlusion { Corners, Split }
 import ./shade { Vertex }
-import ./side { Corner, Side }
+import ./side { Side, triangles }
 
 const background = "#1d2330"
 const seam_color = srgb(0xff2d75)
@@ -64,12 +64,6 @@ fn opening(lens: Camera, painted: [Face]) -> Text {
     <rect x='{x}' y='{y}' width='{width}' height='{height}' fill='{background}'/>
 
     """
-}
-
-// Both triangles begin with one end of the split and finish with the other.
-table triangles(split: Split) -> [[Corner; 3]; 2] {
-  :from_0 => [[0, 1, 2], [2, 3, 0]]
-  :from_1 => [[1, 2, 3], [3, 0, 1]]
 }
 
 fn definition(lens: Camera, style: Style, tile: Tile, id: Str) -> Text {
@@ -145,6 +139,6 @@ fn ends(from: Spot, to: Spot) -> Text {
 fn number(value: F64) -> Text { "{(value * 100.0).round() / 100.0 + 0.0}" }
 
 fn hex(color: Rgb) -> Text {
-  [red, green, blue, _] = color.opaque().to_packed().le_bytes()
+  [red, green, blue] = shade.to_bytes(color)
   "#{red.hex(2)}{green.hex(2)}{blue.hex(2)}"
 }

@@ -35,6 +35,12 @@ pub fn lit(base: Rgb, side: Side, occlusion: Occlusion) -> Rgb {
   base * gray(daylight(side)) * ambient * ambient
 }
 
+// A color as it's saved: red, green and blue in sRGB, from 0 to 255.
+pub fn to_bytes(color: Rgb) -> [u8; 3] {
+  [red, green, blue, _] = color.opaque().to_packed().le_bytes()
+  [red, green, blue]
+}
+
 pub data Vertex { spot: Spot, occlusion: Occlusion }
 
 // Across a triangle, occlusion rises evenly from 0 at `open` to 3 at `occluded`. Either may lie

@@ -1,5 +1,6 @@
 // The six sides of a voxel, and where their corners are.
 import ./level { Point }
+import ./occlusion { Split }
 
 fn xyz(x: Int, y: Int, z: Int) -> Point { Point { x, y, z } }
 
@@ -23,4 +24,10 @@ pub fn is_upper(corner: Corner) -> Bool { corner >= 2 }
 pub fn Side.vertex(self, corner: Corner) -> Point {
   along_edge = if is_right(corner) { @origin.plus(@right) } else { @origin }
   if is_upper(corner) { along_edge.plus(@up) } else { along_edge }
+}
+
+// Both triangles begin with one end of the split and finish with the other.
+pub table triangles(split: Split) -> [[Corner; 3]; 2] {
+  :from_0 => [[0, 1, 2], [2, 3, 0]]
+  :from_1 => [[1, 2, 3], [3, 0, 1]]
 }
