@@ -115,7 +115,7 @@ fn project(vertex: Place, view: Str) -> (Spot, F64) {
   (vec2((right - left) * across, (right + left) * 16.0 - y * 32.0), right + left + y)
 }
 
-fn shades(colors: Map<u8, u32>, material: u8, side_name: Str) -> List<(F64, Color)> {
+pub fn shades(colors: Map<u8, u32>, material: u8, side_name: Str) -> List<(F64, Color)> {
   base = colors.get(material).map(chosen => shading.srgb(chosen))
     else shade.base_color(Map(), Material(material))
   facing = Side.from_name(side_name) else panic("{side_name} isn't a side")
