@@ -6,7 +6,9 @@ import ./bake { Face }
 import ./camera { View }
 import ./face_table
 import ./level { Level }
+import ./mesh
 import ./picture { Style }
+import ./quad
 
 // The only way to change a file is to save an output, once the system has said it isn't the level.
 claim never uses files except [files.read, io.save_or_print]
@@ -25,14 +27,18 @@ data Options {
   level_file: cli.File,
   picture_file: cli.FileOrDash?,  // write an isometric picture as SVG
   table_file: cli.FileOrDash?,  // write the values of each face as CSV
+  mesh_file: cli.FileOrDash?,  // write a mesh with colored vertices as PLY
   diagonals: Bool,  // draw each face's split, in pink where the other would change the shadow
   view: View = :se,  // the corner that the picture is seen from
-} where picture_file is not none or table_file is not none, "give --picture, --table or both"
+}
+  where picture_file is not none or table_file is not none or mesh_file is not none,
+    "give at least one of --picture, --table and --mesh"
 
 Options is cli.Cli {
   level_file as "LEVEL",
   picture_file as "-p --picture FILE",
   table_file as "-t --table FILE",
+  mesh_file as "-m --mesh FILE",
   diagonals as "-d --diagonals",
   view as "--view"
 }
@@ -78,14 +84,28 @@ fn gets_standard_output(path: Path) -> Bool {
 
 fn refuse_clashes(options: Options) {
   source = options.level_file.path()
-  if options.table_file is some(csv) and is_same_place(csv.path(), source) {
-    fail Failure.clash("--table would overwrite the level")
+  if options.table_file is some(csv) { refuse_level("--table", csv, source) }
+  if options.picture_file is some(svg) {
+    refuse_level("--picture", svg, source)
+    refuse_sharing("--picture and --table", options.table_file, svg)
   }
 
-  svg = options.picture_file else return
-  if is_same_place(svg.path(), source) { fail Failure.clash("--picture would overwrite the level") }
-  if options.table_file is some(csv) and is_same_place(csv.path(), svg.path()) {
-    fail Failure.clash("--picture and --table can't go to the same place")
+  if options.mesh_file is some(ply) {
+    refuse_level("--mesh", ply, source)
+    refuse_sharing("--mesh and --table", options.table_file, ply)
+    refuse_sharing("--mesh and --picture", options.picture_file, ply)
+  }
+}
+
+fn refuse_level(option: Str, output: cli.FileOrDash, source: Path) {
+  if is_same_place(output.path(), source) {
+    fail Failure.clash("{option} would overwrite the level")
+  }
+}
+
+fn refuse_sharing(both_options: Str, earlier: cli.FileOrDash?, later: cli.FileOrDash) {
+  if earlier is some(output) and is_same_place(output.path(), later.path()) {
+    fail Failure.clash("{both_options} can't go to the same place")
   }
 }
 
@@ -125,6 +145,13 @@ fn run(options: Options) {
     style = Style { view: options.view, palette: grid.palette, shows_diagonals: options.diagonals }
     io.save_or_print(svg.path(), add => picture.write(faces, style, add)) catch e {
       fail Failure.write_failed("the picture wasn't written: {e.unquoted()}")
+    }
+  }
+
+  if options.mesh_file is some(ply) {
+    quads = quad.one_each(faces)
+    io.save_or_print(ply.path(), add => mesh.write(quads, grid.palette, add)) catch e {
+      fail Failure.write_failed("the mesh wasn't written: {e.unquoted()}")
     }
   }
 }

@@ -2,6 +2,8 @@
 import server/scenarios {
   CommandResult, check_all_or_nothing, check_concurrent, read_file, run_command, write_file,
 }
+import ./known_meshes
+import ./mesh_model
 import ./model
 import ./pixels
 
@@ -105,6 +107,8 @@ test "the level is never overwritten" with scenarios {
     expect run_command("lone -t {each("lone", "./lone")}")
       == refusal(2, "--table would overwrite the level")
     expect run_command("lone -p ./lone") == refusal(2, "--picture would overwrite the level")
+    expect run_command("lone --table - --mesh ./lone")
+      == refusal(2, "--mesh would overwrite the level")
     expect read_file("lone") == ".#\n"
   })
 }
@@ -219,7 +223,8 @@ test "diagonals are drawn only on request" with scenarios {
 test "a run with no output is refused" with scenarios {
   with_tool(() => {
     outcome = run_command("lone")
-    expect outcome.exit_code == 2 and outcome.stderr.contains("give --picture, --table or both")
+    expect outcome.exit_code == 2
+      and outcome.stderr.contains("give at least one of --picture, --table and --mesh")
   })
 }
 
@@ -257,4 +262,70 @@ test "the table is written first, and the picture only after it" with scenarios 
 
 test "two runs that write one table don't mix their rows" with scenarios {
   with_tool(() => check_concurrent("lone -t out.csv", "nook -t out.csv"))
+}
+
+test "the mesh is saved or printed" with scenarios {
+  with_tool(() => {
+    write_file("white", "w = #ffffff\nw\n")
+    expect run_command("white --mesh -") == CommandResult { stdout: known_meshes.white_cube() }
+    expect run_command("white -m out.ply") == CommandResult {}
+    expect read_file("out.ply") == known_meshes.white_cube()
+  })
+}
+
+test "the view and the diagonals don't affect the mesh" with scenarios {
+  with_tool(() => {
+    write_file("post", "b = #e0906c\n##\n##\n\nb\n")
+    expect run_command("post -m -{each("", " --view nw --diagonals")}")
+      == CommandResult { stdout: known_meshes.post() }
+  })
+}
+
+test "one run writes all three outputs, each as it is alone" (seed: u64) with scenarios {
+  drawn = model.drawing(seed, 5)
+  with_tool(() => {
+    write_file("level", drawn.text)
+    expect run_command("level -m out.ply -p out.svg -t out.csv") == CommandResult {}
+    expect read_file("out.csv") == drawn.csv()
+    expect read_file("out.svg") == run_command("level -p -").stdout
+    expect read_file("out.ply") == mesh_model.of_table(drawn.csv(), drawn.colors)
+  })
+}
+
+test "the mesh never overwrites another output, and then nothing is written" with scenarios {
+  (options, other) = each(
+    ("-t out -m ./out", "--table"),
+    ("-t out -p third -m out", "--table"),
+    ("-t - -m -", "--table"),
+    ("-p out -m ./out", "--picture"),
+    ("-t third -p out -m out", "--picture"),
+    ("-t third -p - -m -", "--picture"),
+  )
+  with_tool(() => {
+    expect run_command("lone {options}")
+      == refusal(2, "--mesh and {other} can't go to the same place")
+    expect read_file("out") is none and read_file("third") is none
+  })
+}
+
+test "the mesh is written last" with scenarios {
+  with_tool(() => {
+    expect run_command("lone -m out.ply {each("-t", "-p")} gone/out").exit_code == 3
+    expect read_file("out.ply") is none
+    expect run_command("lone -m gone/out.ply -t out.csv -p out.svg")
+      == refusal(3, "the mesh wasn't written: gone/out.ply: no such file or folder")
+    expect read_file("out.csv") == lone_table
+    expect read_file("out.svg") == run_command("lone -p -").stdout
+  })
+}
+
+test "whatever fails, the mesh is the old one or the new one" with scenarios {
+  with_tool(() => {
+    write_file("out.ply", "old")
+    check_all_or_nothing("nook -m out.ply")
+  })
+}
+
+test "two runs that write one mesh don't mix their quads" with scenarios {
+  with_tool(() => check_concurrent("lone -m out.ply", "nook -m out.ply"))
 }

@@ -11,10 +11,11 @@ expect_exit() {
 }
 
 printf '##\n##\n\n##\n#.\n' > nook.txt
-expect_exit 0 nook.txt --table nook.csv --picture nook.svg
+expect_exit 0 nook.txt --table nook.csv --picture nook.svg --mesh nook.ply
 [ "$(tail -n 1 nook.svg)" = "</svg>" ]
 grep -qx '1,0,1,top,#,1,0,1,3,0' nook.csv
 [ "$(wc -l < nook.csv)" -eq 25 ]
+[ "$(wc -l < nook.ply)" -eq $((13 + 24 * 6)) ]
 
 # No other name for the level lets it be overwritten.
 cp nook.txt before
@@ -24,8 +25,10 @@ expect_exit 2 nook.txt --table soft
 expect_exit 2 nook.txt --table hard
 expect_exit 2 nook.txt --picture soft
 expect_exit 2 nook.txt --picture hard
+expect_exit 2 nook.txt --mesh soft
+expect_exit 2 nook.txt --mesh hard
 expect_exit 2 soft --table nook.txt
-for option in --table --picture; do
+for option in --table --picture --mesh; do
   code=0
   "$PROGRAM" nook.txt $option - >> nook.txt 2> err || code=$?
   [ "$code" = 2 ]
@@ -33,12 +36,15 @@ for option in --table --picture; do
 done
 cmp nook.txt before
 
-# No other name for one output lets the other replace it. `expect_exit` prints to the file `out`.
+# No other name for one output lets another replace it. `expect_exit` prints to the file `out`.
 expect_clash() {
-  expect_exit 2 nook.txt --table "$1" --picture "$2"
-  grep -q "can't go to the same place" err
-  expect_exit 2 nook.txt --table "$2" --picture "$1"
-  grep -q "can't go to the same place" err
+  for one in --table --picture --mesh; do
+    for other in --table --picture --mesh; do
+      [ $one != $other ] || continue
+      expect_exit 2 nook.txt $one "$1" $other "$2"
+      grep -q "can't go to the same place" err
+    done
+  done
 }
 
 ln -s unwritten dangling
@@ -56,6 +62,7 @@ grep -q "can't go to the same place" err
 expect_exit 0 nook.txt --table dangling --picture -
 cmp unwritten nook.csv
 cmp out nook.svg
+"$PROGRAM" nook.txt --table /dev/null --mesh - | cmp - nook.ply
 cat nook.txt | "$PROGRAM" /dev/stdin --table - --picture /dev/null | cmp - nook.csv
 "$PROGRAM" nook.txt --table /dev/stdout --picture piped.svg | cmp - nook.csv
 "$PROGRAM" nook.txt --table - --picture /dev/null > /dev/null
