@@ -6,6 +6,7 @@ import ./bake { Face }
 import ./camera { View }
 import ./face_table
 import ./level { Level }
+import ./merge
 import ./mesh
 import ./picture { Style }
 import ./quad
@@ -28,17 +29,20 @@ data Options {
   picture_file: cli.FileOrDash?,  // write an isometric picture as SVG
   table_file: cli.FileOrDash?,  // write the values of each face as CSV
   mesh_file: cli.FileOrDash?,  // write a mesh with colored vertices as PLY
+  merge: Bool,  // join the mesh's faces into rectangles where they look alike
   diagonals: Bool,  // draw each face's split, in pink where the other would change the shadow
   view: View = :se,  // the corner that the picture is seen from
 }
   where picture_file is not none or table_file is not none or mesh_file is not none,
-    "give at least one of --picture, --table and --mesh"
+    "give at least one of --picture, --table and --mesh",
+    mesh_file is not none or not merge, "--merge needs --mesh"
 
 Options is cli.Cli {
   level_file as "LEVEL",
   picture_file as "-p --picture FILE",
   table_file as "-t --table FILE",
   mesh_file as "-m --mesh FILE",
+  merge as "--merge",
   diagonals as "-d --diagonals",
   view as "--view"
 }
@@ -149,7 +153,7 @@ fn run(options: Options) {
   }
 
   if options.mesh_file is some(ply) {
-    quads = quad.one_each(faces)
+    quads = if options.merge { merge.rectangles(faces) } else { quad.one_each(faces) }
     io.save_or_print(ply.path(), add => mesh.write(quads, grid.palette, add)) catch e {
       fail Failure.write_failed("the mesh wasn't written: {e.unquoted()}")
     }

@@ -329,3 +329,40 @@ test "whatever fails, the mesh is the old one or the new one" with scenarios {
 test "two runs that write one mesh don't mix their quads" with scenarios {
   with_tool(() => check_concurrent("lone -m out.ply", "nook -m out.ply"))
 }
+
+test "--merge joins the mesh's faces" with scenarios {
+  (text, options, expected) = each(
+    ("###\n###\n\n###\n###\n", "--mesh - --merge", known_meshes.merged_box()),
+    ("a = #94c46c\nb = #94c46c\n.aa\naaa\naab\n", "--mesh - --merge", known_meshes.merged_lawn()),
+    (
+      "b = #e0906c\n#####\n#####\n#####\n\nbbbbb\n",
+      "--merge --mesh - --table faces.csv",
+      known_meshes.merged_wall(),
+    ),
+    ("...\n", "--mesh - --merge", mesh_model.header(0, 0)),
+  )
+  with_tool(() => {
+    write_file("level", text)
+    expect run_command("level {options}") == CommandResult { stdout: expected }
+  })
+}
+
+// With few characters, more faces join.
+test "--merge gives a plain model's rectangles, and changes no other output" (seed: u64)
+    with scenarios {
+  drawn = model.drawing(seed, 8, material_count: each(1, 2))
+  with_tool(() => {
+    write_file("level", drawn.text)
+    expect run_command("level --merge -m out.ply -p out.svg -t out.csv") == CommandResult {}
+    expect read_file("out.ply") == mesh_model.merged(drawn.csv(), drawn.colors)
+    expect read_file("out.csv") == drawn.csv()
+    expect read_file("out.svg") == run_command("level -p -").stdout
+  })
+}
+
+test "--merge without --mesh is a wrong option" with scenarios {
+  with_tool(() => {
+    outcome = run_command("lone {each("--table - ", "--picture - ", "")}--merge")
+    expect outcome.exit_code == 2 and outcome.stdout == "" and outcome.stderr.contains("--mesh")
+  })
+}

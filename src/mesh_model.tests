@@ -54,3 +54,49 @@ pub fn of_table(text: Str, colors: Map<u8, u32>) -> Text {
 
   ply(patches, colors)
 }
+
+// The ticket's directions, as axes.
+table axes(facing: Facing) -> (Int, Int) {
+  :top or :bottom  => (0, 2)
+  :south or :north => (0, 1)
+  :east or :west   => (2, 1)
+}
+
+// The face that's this many steps from a row's, in its first direction and its second.
+fn Row.key(self, first_steps: Int, second_steps: Int) -> (Place, Facing) {
+  (first, second) = axes(@facing)
+  var voxel = copy @voxel
+  voxel[first] += first_steps
+  voxel[second] += second_steps
+  (voxel, @facing)
+}
+
+fn Row.joins(self, other: Row?) -> Bool {
+  other is some(row) and row.material == @material and row.values == @values
+}
+
+pub fn merged(text: Str, colors: Map<u8, u32>) -> Text {
+  rows = rows_of(text)
+  var free = Map.of(rows, row => (row.key(0, 0), row)), patches = List<Patch>()
+  for row in rows {
+    if not free.has(row.key(0, 0)) { continue }
+    var length = 1, lines = 1
+    while row.joins(free.get(row.key(length, 0))) { length += 1 }
+    while List.filled_by(length, i => row.key(i, lines)).all(key => row.joins(free.get(key))) {
+      lines += 1
+    }
+
+    for line in 0..lines {
+      for i in 0..length { _ = free.swap_remove(row.key(i, line)) }
+    }
+
+    (first, second) = axes(row.facing)
+    corners = row.facing.corners.map(offset => {
+      plus(row.key(offset[first] * (length - 1), offset[second] * (lines - 1)).0, offset)
+    })
+
+    patches.push(Patch { row, corners })
+  }
+
+  ply(patches, colors)
+}

@@ -33,9 +33,9 @@ fn Drawing.add_aside(edit self, edit rng: Rng, materials: [u8]) {
 
 // A level of up to `longest` voxels each way, whose rows and layers differ in size. It's made from
 // a seed because generated lists are mostly too small and sparse for corners to have neighbors.
-pub fn drawing(seed: u64, longest: Int) -> Drawing {
+pub fn drawing(seed: u64, longest: Int, material_count: Int = 5) -> Drawing {
   var rng = random.new(seed), drawn = Drawing {}
-  materials = List.filled_by(5, _ => any_material(edit rng))
+  materials = List.filled_by(material_count, _ => any_material(edit rng))
   [width, height, depth] = List.filled_by(3, _ => 1 + rng.below(longest)) else panic("three sizes")
   solid_tenths = 1 + rng.below(9)
   for y in 0..height {
@@ -43,7 +43,10 @@ pub fn drawing(seed: u64, longest: Int) -> Drawing {
       drawn.add_aside(edit rng, materials)
       var row = ""
       for x in 0..max(1, width - rng.below(3)) {
-        if rng.below(10) < solid_tenths { drawn.voxels[[x, y, z]] = materials[rng.below(5)] }
+        if rng.below(10) < solid_tenths {
+          drawn.voxels[[x, y, z]] = materials[rng.below(material_count)]
+        }
+
         row.push_char(Char(drawn.voxels.get([x, y, z]) else '.'))
       }
 
