@@ -6,6 +6,7 @@ import ./known_meshes
 import ./mesh_model
 import ./model
 import ./pixels
+import ./surface
 
 const lone_table = """
   x,y,z,side,material,ao0,ao1,ao2,ao3,split
@@ -364,5 +365,16 @@ test "--merge without --mesh is a wrong option" with scenarios {
   with_tool(() => {
     outcome = run_command("lone {each("--table - ", "--picture - ", "")}--merge")
     expect outcome.exit_code == 2 and outcome.stdout == "" and outcome.stderr.contains("--mesh")
+  })
+}
+
+test "merged or not, a renderer finds each face once, with the same color and shadow" (seed: u64)
+    with scenarios {
+  drawn = model.drawing(seed, 7, material_count: each(1, 2))
+  with_tool(() => {
+    write_file("level", drawn.text)
+    plain = surface.of_ply(run_command("level -m -").stdout)
+    expect surface.wraps(plain, drawn.voxels)
+    expect surface.of_ply(run_command("level -m - --merge").stdout) == plain
   })
 }
