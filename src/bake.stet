@@ -153,7 +153,7 @@ pub spec fn copies(found: [Face], at: Point, side: Side) -> Int {
   found.count(face => face.at == at and face.side == side)
 }
 
-spec fn is_before(at: Point, x: Int, y: Int, z: Int) -> Bool {
+pub spec fn is_before(at: Point, x: Int, y: Int, z: Int) -> Bool {
   at.y < y or (at.y == y and (at.z < z or (at.z == z and at.x < x)))
 }
 
@@ -169,7 +169,7 @@ spec fn rank(side: Side) -> Int {
 }
 
 // By y, z, x, and then side in README.md's order.
-spec fn is_in_order(found: [Face]) -> Bool {
+pub spec fn is_in_order(found: [Face]) -> Bool {
   every later in 0..found.size {
     every earlier in 0..later {
       (a, b) = (found[earlier], found[later])
