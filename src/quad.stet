@@ -1,4 +1,6 @@
 // The rectangles that a mesh is made of.
+part quad_surface
+
 import ./bake { Face }
 import ./level { Point }
 import ./side { Corner, Side }
