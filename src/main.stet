@@ -124,15 +124,40 @@ fn run(options: Options) {
       and any level.parse(_) returned grid { identical(style.palette, grid.palette) }
   }
 
+  claim before mesh.write(quads, palette, _) {
+    (if options.merge {
+      any merge.rectangles(faces) returned merged {
+        merged == quads and are_baked_from(faces, options.level_file)
+      }
+    } else {
+      any quad.one_each(faces) returned plain {
+        plain == quads and are_baked_from(faces, options.level_file)
+      }
+    }) and any level.parse(_) returned grid { identical(palette, grid.palette) }
+  }
+
   claim if succeeds {
     face_table.write.calls.size == (if options.table_file is none { 0 } else { 1 })
       and picture.write.calls.size == (if options.picture_file is none { 0 } else { 1 })
+      and mesh.write.calls.size == (if options.mesh_file is none { 0 } else { 1 })
   }
 
   claim if succeeds { io.save_or_print never failed }
   claim before io.save_or_print(_, _) {
     if options.table_file is some(csv) and options.picture_file is some(svg) {
       is_same_place(csv.path(), svg.path()) returned false
+    }
+  }
+
+  claim before io.save_or_print(_, _) {
+    if options.table_file is some(csv) and options.mesh_file is some(ply) {
+      is_same_place(csv.path(), ply.path()) returned false
+    }
+  }
+
+  claim before io.save_or_print(_, _) {
+    if options.picture_file is some(svg) and options.mesh_file is some(ply) {
+      is_same_place(svg.path(), ply.path()) returned false
     }
   }
 
