@@ -1,5 +1,7 @@
 // Writes quads as ASCII PLY, with the picture's colors at their vertices.
+import ./bake { Face }
 import ./level { Palette }
+import ./occlusion { Occlusion }
 import ./quad { Quad }
 import ./shade
 import ./side { Corner, triangles }
@@ -10,11 +12,7 @@ pub fn write<E>(quads: [Quad], palette: Palette, add: fn([u8]) fails E) {
     for corner in 0..4 { add(vertex_line(quad, corner, palette)) }
   }
 
-  for index, quad in quads {
-    for [a, b, c] in triangles(quad.face.split()) {
-      add("3 {4 * index + a} {4 * index + b} {4 * index + c}\n")
-    }
-  }
+  for index, quad in quads { add(triangle_lines(quad, 4 * index)) }
 }
 
 fn header(quad_count: Size) -> Text {
@@ -37,9 +35,48 @@ fn header(quad_count: Size) -> Text {
 }
 
 fn vertex_line(quad: Quad, corner: Corner, palette: Palette) -> Text {
-  (face, at) = (quad.face, quad.vertex(corner))
-  value = face.corners[corner]
-  base = shade.base_color(palette, face.material)
-  [red, green, blue] = shade.to_bytes(shade.lit(base, face.side, value))
+  claim result == vertex_of(quad, corner, palette)
+
+  (at, value) = (quad.vertex(corner), quad.face.corners[corner])
+  [red, green, blue] = color(quad.face, value, palette)
   "{at.x} {at.y} {at.z} {red} {green} {blue} {value}\n"
+}
+
+fn color(face: Face, value: Occlusion, palette: Palette) -> [u8; 3] {
+  shade.to_bytes(shade.lit(shade.base_color(palette, face.material), face.side, value))
+}
+
+// `first` is the number of the quad's corner 0.
+fn triangle_lines(quad: Quad, first: Int) -> Text {
+  claim result == triangles_of(quad, first)
+
+  var text = ""
+  for [a, b, c] in triangles(quad.face.split()) {
+    text.add("3 {first + a} {first + b} {first + c}\n")
+  }
+
+  text
+}
+
+// The rest of this file says what a quad's lines have to hold, as README.md does.
+
+spec fn vertex_of(quad: Quad, corner: Corner, palette: Palette) -> [u8] {
+  (at, value) = (quad.vertex(corner), quad.face.corners[corner])
+  rgb = color(quad.face, value, palette)
+  three(at.x, at.y, at.z) + " " + three(rgb[0], rgb[1], rgb[2]) + " " + signed_decimal(value) + "\n"
+}
+
+spec fn triangles_of(quad: Quad, first: Int) -> [u8] {
+  ao = quad.face.corners
+  if ao[1] + ao[3] < ao[0] + ao[2] {
+    triangle(first + 1, first + 2, first + 3) + triangle(first + 3, first, first + 1)
+  } else {
+    triangle(first, first + 1, first + 2) + triangle(first + 2, first + 3, first)
+  }
+}
+
+spec fn triangle(a: Int, b: Int, c: Int) -> [u8] { "3 ".bytes + three(a, b, c) + "\n" }
+
+spec fn three(a: Int, b: Int, c: Int) -> [u8] {
+  signed_decimal(a) + " " + signed_decimal(b) + " " + signed_decimal(c)
 }
