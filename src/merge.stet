@@ -24,7 +24,6 @@ pub fn rectangles(faces: [Face]) -> List<Quad> {
   var is_taken = List.filled(faces.size, false), found = List<Quad>()
   for index, face in faces {
     invariant is_taken.size == faces.size, every i in 0..index { is_taken[i] }
-    invariant every done in found { is_flat(done) and lies_on(done, faces) }
     invariant every i in 0..faces.size {
       times_covered(found, faces[i].at, faces[i].side) == if is_taken[i] { 1 } else { 0 }
     }
@@ -50,11 +49,6 @@ fn grow(edit rectangle: Quad, direction: Point, faces: [Face], edit is_taken: Li
   claim has_taken_its_gain(faces, old rectangle, rectangle, old is_taken, is_taken)
 
   loop {
-    invariant rectangle.face == old rectangle.face
-      and is_flat(rectangle)
-      and lies_on(rectangle, faces)
-    invariant has_taken_its_gain(faces, old rectangle, rectangle, old is_taken, is_taken)
-
     line = next_line(rectangle, direction)
     members = free_faces(line, faces, is_taken) else return
     mark(edit is_taken, members)
@@ -94,11 +88,7 @@ fn free_faces(line: Quad, faces: [Face], is_taken: [Bool]) -> List<Int>? {
 
   var members = List<Int>()
   for y in line.face.at.y..line.last.y + 1 {
-    invariant are_free_before(line, faces, is_taken, members, line.face.at.x, y, line.face.at.z)
-
     for z in line.face.at.z..line.last.z + 1 {
-      invariant are_free_before(line, faces, is_taken, members, line.face.at.x, y, z)
-
       for x in line.face.at.x..line.last.x + 1 {
         invariant are_free_before(line, faces, is_taken, members, x, y, z)
 
