@@ -1,6 +1,7 @@
 // Finds the faces of a level that have air in front of them, and bakes their corners.
 import ./level { Level, Material, Point }
 import ./occlusion { Corners, Occlusion, Split }
+import ./region { Region, holds }
 import ./side { Corner, Side, is_right, is_upper }
 
 pub data Face { at: Point, side: Side, material: Material, corners: Corners }
@@ -12,24 +13,27 @@ pub fn Face.split(self) -> Split {
   occlusion.split(@corners)
 }
 
-pub fn faces(level: Level) -> List<Face> {
+// The box only chooses the voxels. Their neighbors come from the whole level, or chunks would have
+// walls between them, and shadows that jump at their borders.
+pub fn faces(level: Level, box: Region = region.everywhere) -> List<Face> {
   claim is_in_order(result)
-  claim every face in result { is_baked(level, face) }
+  claim every face in result { holds(box, face.at) and is_baked(level, face) }
   claim every at: Point {
     every side: Side {
-      copies(result, at, side) == if is_exposed(level, at, side) { 1 } else { 0 }
+      copies(result, at, side) == if holds(box, at) and is_exposed(level, at, side) { 1 } else { 0 }
     }
   }
 
   var found = List<Face>()
-  for y, layer in level.layers {
-    invariant is_done_before(level, found, 0, y, 0)
+  for y in box.y.first..box.y.end_within(level.layers.size) {
+    invariant is_done_before(level, box, found, 0, y, 0)
 
-    for z, row in layer {
+    layer = level.layers[y]
+    for z in box.z.first..box.z.end_within(layer.size) {
       invariant is_in_order(found), every face in found { is_before(face.at, 0, y, z) }
 
-      for x in 0..row.size {
-        invariant is_done_before(level, found, x, y, z)
+      for x in box.x.first..box.x.end_within(layer[z].size) {
+        invariant is_done_before(level, box, found, x, y, z)
 
         found.append(voxel_faces(level, Point { x, y, z }))
       }
@@ -178,11 +182,15 @@ pub spec fn is_in_order(found: [Face]) -> Bool {
   }
 }
 
-spec fn is_done_before(level: Level, found: [Face], x: Int, y: Int, z: Int) -> Bool {
-  (every face in found { is_baked(level, face) }) and every at: Point {
+spec fn is_done_before(level: Level, box: Region, found: [Face], x: Int, y: Int, z: Int) -> Bool {
+  (every face in found { holds(box, face.at) and is_baked(level, face) }) and every at: Point {
     every side: Side {
       copies(found, at, side)
-        == if is_before(at, x, y, z) and is_exposed(level, at, side) { 1 } else { 0 }
+        == if is_before(at, x, y, z) and holds(box, at) and is_exposed(level, at, side) {
+          1
+        } else {
+          0
+        }
     }
   }
 }

@@ -58,3 +58,33 @@ test "the bake matches a plain model" (sample: Sample) {
 
   expect faces(grid) == expected
 }
+
+fn boxed(text: Str, box: Str) -> List<Face> {
+  faces(level.parse(text), region.parse(box) else panic("{box} isn't a box"))
+}
+
+test "a box gets no wall where it cuts through solid voxels" {
+  expect boxed("###", "1,0,0,1,0,0").map(face => face.side) == [:top, :bottom, :south, :north]
+  expect boxed("###\n###\n###\n\n".repeat(3), "1,1,1,1,1,1") == []
+}
+
+test "a post that's outside the box still shades the corner that it touches" {
+  top = boxed("##\n##\n\n#", "1,0,1,1,0,1").first_where(face => face.side == :top)
+  expect top?.corners == [0, 0, 0, 1]
+}
+
+test "eight boxes that meet at a point share out the whole bake" (sample: Sample, cuts: [u8; 3]) {
+  grid = samples.level_of(sample)
+  [x, y, z] = cuts.map(cut => Size(cut % 5)) else panic("three cuts")
+  halves = [x, y, z].map(cut => [
+    region.Span { first: 0, last: cut },
+    region.Span { first: cut + 1, last: 9 },
+  ])
+
+  for i in 0..8 {
+    box = Region { x: halves[0][i % 2], y: halves[1][i / 2 % 2], z: halves[2][i / 4] }
+    expect faces(grid, box) == faces(grid).filter(face => {
+      (face.at.x > x, face.at.y > y, face.at.z > z) == (i % 2 == 1, i / 2 % 2 == 1, i / 4 == 1)
+    })
+  }
+}

@@ -190,7 +190,7 @@ spec fn are_baked_from(faces: [Face], file: cli.File) -> Bool {
   any io.read(from, _) returned bytes {
     from == file.path() and any level.parse(text) returned grid {
       text == bytes.utf8_lossy()
-        and any bake.faces(source) returned baked { identical(source, grid) and baked == faces }
+        and any bake.faces(source, _) returned baked { identical(source, grid) and baked == faces }
     }
   }
 }

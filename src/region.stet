@@ -1,9 +1,18 @@
 // The box of voxels that a run bakes, and how --box spells it.
+import ./level { Point }
 
 // The coordinates from `first` to `last` on one axis. Both ends are included.
 pub data Span { first: Size, last: Size }
 
 pub data Region { x: Span, y: Span, z: Span }
+
+// No level reaches this far.
+const whole_axis = Span { first: 0, last: 1 << 56 }
+
+pub const everywhere = Region { x: whole_axis, y: whole_axis, z: whole_axis }
+
+// Where a loop over the span's part of a list stops, so that a huge span costs nothing.
+pub fn Span.end_within(self, size: Size) -> Int { min(@last + 1, size) }
 
 const max_digits = 9
 
@@ -21,4 +30,12 @@ fn parse_span(lowest: Str, highest: Str) -> Span? {
 fn parse_number(digits: Str) -> Size? {
   if digits.size > max_digits { return none }
   Size(try digits.parse_digits(10))
+}
+
+// The rest of this file says what a box means. It shares no code with the above.
+
+pub spec fn holds(box: Region, at: Point) -> Bool {
+  box.x.first <= at.x <= box.x.last
+    and box.y.first <= at.y <= box.y.last
+    and box.z.first <= at.z <= box.z.last
 }
