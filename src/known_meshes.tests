@@ -126,3 +126,18 @@ pub fn merged_wall() -> Text {
     """
   file(64, 32, body)
 }
+
+// A slab of 3 by 2, which a box picks out from between two walls.
+pub fn boxed_slab() -> Text {
+  body = """
+    1 0 3 134 84 62 0, 1 0 5 134 84 62 0, 1 1 5 134 84 62 0, 1 1 3 134 84 62 0
+    1 1 5 224 144 108 0, 4 1 5 224 144 108 0, 4 1 3 224 144 108 0, 1 1 3 224 144 108 0
+    1 0 3 108 67 48 0, 4 0 3 108 67 48 0, 4 0 5 108 67 48 0, 1 0 5 108 67 48 0
+    4 0 3 170 108 80 0, 1 0 3 170 108 80 0, 1 1 3 170 108 80 0, 4 1 3 170 108 80 0
+    4 0 5 134 84 62 0, 4 0 3 134 84 62 0, 4 1 3 134 84 62 0, 4 1 5 134 84 62 0
+    1 0 5 170 108 80 0, 4 0 5 170 108 80 0, 4 1 5 170 108 80 0, 1 1 5 170 108 80 0
+    3 0 1 2, 3 2 3 0, 3 4 5 6, 3 6 7 4, 3 8 9 10, 3 10 11 8
+    3 12 13 14, 3 14 15 12, 3 16 17 18, 3 18 19 16, 3 20 21 22, 3 22 23 20
+    """
+  file(24, 12, body)
+}

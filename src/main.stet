@@ -10,6 +10,7 @@ import ./merge
 import ./mesh
 import ./picture { Style }
 import ./quad
+import ./region { Region }
 
 // The only way to change a file is to save an output, once the system has said it isn't the level.
 claim never uses files except [files.read, io.save_or_print]
@@ -29,6 +30,7 @@ data Options {
   picture_file: cli.FileOrDash?,  // write an isometric picture as SVG
   table_file: cli.FileOrDash?,  // write the values of each face as CSV
   mesh_file: cli.FileOrDash?,  // write a mesh with colored vertices as PLY
+  box: Region?,  // bake only the voxels from this lowest one to this highest one
   merge: Bool,  // join the mesh's faces into rectangles where they look alike
   diagonals: Bool,  // draw each face's split, in pink where the other would change the shadow
   view: View = :se,  // the corner that the picture is seen from
@@ -42,6 +44,7 @@ Options is cli.Cli {
   picture_file as "-p --picture FILE",
   table_file as "-t --table FILE",
   mesh_file as "-m --mesh FILE",
+  box as "--box X0,Y0,Z0,X1,Y1,Z1",
   merge as "--merge",
   diagonals as "-d --diagonals",
   view as "--view"
@@ -116,9 +119,9 @@ fn refuse_sharing(both_options: Str, earlier: cli.FileOrDash?, later: cli.FileOr
 fn run(options: Options) {
   // Each writer is called once if it's asked for, with the level's own faces and the user's
   // options.
-  claim before face_table.write(faces, _) { are_baked_from(faces, options.level_file) }
+  claim before face_table.write(faces, _) { are_baked_from(faces, options) }
   claim before picture.write(faces, style, _) {
-    are_baked_from(faces, options.level_file)
+    are_baked_from(faces, options)
       and style.view == options.view
       and style.shows_diagonals == options.diagonals
       and any level.parse(_) returned grid { identical(style.palette, grid.palette) }
@@ -127,12 +130,10 @@ fn run(options: Options) {
   claim before mesh.write(quads, palette, _) {
     (if options.merge {
       any merge.rectangles(faces) returned merged {
-        merged == quads and are_baked_from(faces, options.level_file)
+        merged == quads and are_baked_from(faces, options)
       }
     } else {
-      any quad.one_each(faces) returned plain {
-        plain == quads and are_baked_from(faces, options.level_file)
-      }
+      any quad.one_each(faces) returned plain { plain == quads and are_baked_from(faces, options) }
     }) and any level.parse(_) returned grid { identical(palette, grid.palette) }
   }
 
@@ -163,7 +164,7 @@ fn run(options: Options) {
 
   grid = read_level(options.level_file)
   refuse_clashes(options)
-  faces = bake.faces(grid)
+  faces = bake.faces(grid, options.box else region.everywhere)
   if options.table_file is some(csv) {
     io.save_or_print(csv.path(), add => face_table.write(faces, add)) catch e {
       fail Failure.write_failed("the table wasn't written: {e.unquoted()}")
@@ -185,12 +186,14 @@ fn run(options: Options) {
   }
 }
 
-// Whether these faces are the whole bake of what was read from the file.
-spec fn are_baked_from(faces: [Face], file: cli.File) -> Bool {
+// Whether these faces are the bake of what was read from the level's file, in the box that was
+// asked for, or else everywhere.
+spec fn are_baked_from(faces: [Face], options: Options) -> Bool {
   any io.read(from, _) returned bytes {
-    from == file.path() and any level.parse(text) returned grid {
-      text == bytes.utf8_lossy()
-        and any bake.faces(source, _) returned baked { identical(source, grid) and baked == faces }
+    from == options.level_file.path() and any level.parse(text) returned grid {
+      text == bytes.utf8_lossy() and any bake.faces(source, box) returned baked {
+        identical(source, grid) and box == (options.box else region.everywhere) and baked == faces
+      }
     }
   }
 }

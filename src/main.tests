@@ -378,3 +378,105 @@ test "merged or not, a renderer finds each face once, with the same color and sh
     expect surface.of_ply(run_command("level -m - --merge").stdout) == plain
   })
 }
+
+test "a box may be a single voxel, which keeps its place" with scenarios {
+  expected = """
+    x,y,z,side,material,ao0,ao1,ao2,ao3,split
+    3,0,0,east,b,0,0,0,0,0
+    3,0,0,west,b,0,0,0,0,0
+    3,0,0,top,b,0,0,0,0,0
+    3,0,0,bottom,b,0,0,0,0,0
+    3,0,0,south,b,0,0,0,0,0
+    3,0,0,north,b,0,0,0,0,0
+
+    """
+  with_tool(() => {
+    write_file("level", "a..b..c\n")
+    expect run_command("level --table - --box 3,0,0,3,0,0") == CommandResult { stdout: expected }
+  })
+}
+
+test "a box picks its layers, and may reach past the level" with scenarios {
+  expected = """
+    x,y,z,side,material,ao0,ao1,ao2,ao3,split
+    0,3,0,west,#,0,0,0,0,0
+    0,3,0,bottom,#,0,0,0,0,0
+    0,3,0,south,#,0,0,0,0,0
+    0,3,0,north,#,0,0,0,0,0
+    1,3,0,east,#,0,0,0,0,0
+    1,3,0,top,#,1,0,0,1,0
+    1,3,0,bottom,#,0,0,0,0,0
+    1,3,0,south,#,0,0,0,0,0
+    1,3,0,north,#,0,0,0,0,0
+    0,4,0,east,b,1,1,0,0,0
+    0,4,0,west,b,0,0,0,0,0
+    0,4,0,top,b,0,0,0,0,0
+    0,4,0,south,b,0,0,0,0,0
+    0,4,0,north,b,0,0,0,0,0
+
+    """
+  with_tool(() => {
+    write_file("level", "###\n\n.\n\n.\n\n##\n\nb\n\n.\n\n.\n\n#\n")
+    expect run_command("level --box 0,3,0,015,04,15 -t - --picture box.svg --view nw")
+      == CommandResult { stdout: expected }
+  })
+}
+
+test "a huge box gives the whole table" with scenarios {
+  expected = """
+    x,y,z,side,material,ao0,ao1,ao2,ao3,split
+    0,0,0,west,#,0,0,0,0,0
+    0,0,0,bottom,#,0,0,0,0,0
+    0,0,0,south,#,0,0,0,0,0
+    0,0,0,north,#,0,0,0,0,0
+    1,0,0,east,#,0,0,0,0,0
+    1,0,0,top,#,1,0,0,1,0
+    1,0,0,bottom,#,0,0,0,0,0
+    1,0,0,south,#,0,0,0,0,0
+    1,0,0,north,#,0,0,0,0,0
+    0,1,0,east,#,1,1,0,0,0
+    0,1,0,west,#,0,0,0,0,0
+    0,1,0,top,#,0,0,0,0,0
+    0,1,0,south,#,0,0,0,0,0
+    0,1,0,north,#,0,0,0,0,0
+
+    """
+  with_tool(() => {
+    write_file("level", "##\n\n#\n")
+    expect run_command("level --table - --box 0,0,0,999999999,999999999,999999999")
+      == CommandResult { stdout: expected }
+  })
+}
+
+test "a box's mesh loads in place, with a color from outside the box" with scenarios {
+  with_tool(() => {
+    write_file("level", "b = #e0906c\n###\n.\n.\n.bbb\n.bbb\n.\n.\n###\n")
+    expect run_command("level --mesh - --merge --box 0,0,3,15,63,4")
+      == CommandResult { stdout: known_meshes.boxed_slab() }
+  })
+}
+
+test "a box that misses the level gives a mesh with no quads" with scenarios {
+  with_tool(() => {
+    write_file("level", "##\n##\n")
+    expect run_command("level --mesh - --box 16,0,16,31,63,31")
+      == CommandResult { stdout: mesh_model.header(0, 0) }
+  })
+}
+
+test "a wrong box is a wrong option, and nothing is written" with scenarios {
+  box = each("0,0,2,5,5,1", "0,0,0,15,15", "-1,0,0,1,1,1", "0,0,0,1,1,1000000000", "")
+  with_tool(() => {
+    outcome = run_command("lone --table - --mesh out.ply --box{each(" ", "=")}{box}")
+    expect outcome.exit_code == 2 and outcome.stdout == "" and outcome.stderr.contains("--box")
+    expect read_file("out.ply") is none
+  })
+}
+
+test "a mistake that's outside the box is still refused" with scenarios {
+  with_tool(() => {
+    write_file("bad", "#\n.\n.\n# #\n")
+    expect run_command("bad --table - --box 0,0,0,0,0,0")
+      == refusal(1, "bad:4:2: a row can't have spaces, so write . for air")
+  })
+}

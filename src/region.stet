@@ -14,6 +14,18 @@ pub const everywhere = Region { x: whole_axis, y: whole_axis, z: whole_axis }
 // Where a loop over the span's part of a list stops, so that a huge span costs nothing.
 pub fn Span.end_within(self, size: Size) -> Int { min(@last + 1, size) }
 
+pub Region is Shown {
+  fn text(self) -> Text {
+    "{@x.first},{@y.first},{@z.first},{@x.last},{@y.last},{@z.last}"
+  }
+}
+
+pub Region is FromText {
+  misfit = "must be X0,Y0,Z0,X1,Y1,Z1, of one to nine digits each, with the lowest voxel first"
+
+  fn read(text: Str) -> Region? { parse(text) }
+}
+
 const max_digits = 9
 
 // The text is the lowest voxel's x, y and z, and then the highest one's.
