@@ -480,3 +480,66 @@ test "a mistake that's outside the box is still refused" with scenarios {
       == refusal(1, "bad:4:2: a row can't have spaces, so write . for air")
   })
 }
+
+test "a box gives a plain model's table, and the meshes that are made from its rows" (
+  seed: u64,
+  box_seed: u64,
+) with scenarios {
+  drawn = model.drawing(seed, 8, material_count: each(1, 2))
+  chunk = drawn.chunk(box_seed)
+  rows = drawn.csv(chunk)
+  with_tool(() => {
+    write_file("level", drawn.text)
+    expect run_command("level {chunk.option()} -t out.csv -m out.ply") == CommandResult {}
+    expect read_file("out.csv") == rows
+    expect read_file("out.ply") == mesh_model.of_table(rows, drawn.colors)
+    expect run_command("level {chunk.option()} -m - --merge")
+      == CommandResult { stdout: mesh_model.merged(rows, drawn.colors) }
+  })
+}
+
+test "merged chunks load side by side as the whole level's surface" (seed: u64) with scenarios {
+  drawn = model.drawing(seed, 6, material_count: 1)
+  with_tool(() => {
+    write_file("level", drawn.text)
+    var loaded = surface.Surface()
+    for box in ["0,0,0,1,9,2", "2,0,0,9,9,2", "0,0,3,9,1,9", "0,2,3,9,9,9"] {
+      for probe, values in surface.of_ply(run_command("level -m - --merge --box {box}").stdout) {
+        expect not loaded.has(probe)
+        loaded[probe] = values
+      }
+    }
+
+    expect surface.wraps(loaded, drawn.voxels)
+    expect loaded == surface.of_ply(run_command("level -m -").stdout)
+  })
+}
+
+// All that the options make of the file "level".
+fn outputs_with(options: Str) -> List<CommandResult> {
+  outcomes = ["-t -", "-p -", "-p - -d --view nw", "-m -", "-m - --merge"].map(
+    output => run_command("level {output}{options}")
+  )
+  expect outcomes.all(outcome => outcome.exit_code == 0)
+  outcomes
+}
+
+test "a box that holds the whole level changes no output" (seed: u64) with scenarios {
+  drawn = model.drawing(seed, 4)
+  far = each(3, 999_999_999)
+  with_tool(() => {
+    write_file("level", drawn.text)
+    expect outputs_with(" --box 0,0,0,{far},{far},{far}") == outputs_with("")
+  })
+}
+
+test "a box that misses the level, or holds only air or buried voxels, gives what air does"
+    with scenarios {
+  box = each("3,0,0,9,9,9", "0,4,0,9,9,9", "0,0,3,9,9,9", "0,3,0,2,3,2", "1,1,1,1,1,1")
+  with_tool(() => {
+    write_file("level", ".\n")
+    of_air = outputs_with("")
+    write_file("level", "###\n###\n###\n\n".repeat(3) + "...\n")
+    expect outputs_with(" --box {box}") == of_air
+  })
+}

@@ -1,5 +1,6 @@
 // A plain model of the command, written from README.md and NOTES.md. It imports none of the
 // program, so that one slip can't change both.
+import arrays
 import random { Rng }
 
 // x, y and z.
@@ -90,9 +91,32 @@ fn Drawing.occlusion(self, voxel: Place, facing: Facing, corner: Place) -> Int {
   if sides == 2 { 3 } else if @voxels.has(diagonal) { sides + 1 } else { sides }
 }
 
-pub fn Drawing.csv(self) -> Text {
+// A box's lowest voxel and its highest.
+pub data Chunk { low: Place, high: Place }
+
+// A box around one of the level's voxels, so that it seldom misses. It may reach past the level.
+pub fn Drawing.chunk(self, seed: u64) -> Chunk {
+  var rng = random.new(seed)
+  voxels = @voxels.keys()
+  inside = rng.choice(voxels) else [0, 0, 0]
+  Chunk {
+    low: arrays.map(inside, at => max(0, at - rng.below(4))),
+    high: arrays.map(inside, at => at + rng.below(4)),
+  }
+}
+
+pub fn Chunk.option(self) -> Text {
+  "--box {@low[0]},{@low[1]},{@low[2]},{@high[0]},{@high[1]},{@high[2]}"
+}
+
+fn Chunk.has(self, at: Place) -> Bool {
+  [0, 1, 2].all(axis => @low[axis] <= at[axis] <= @high[axis])
+}
+
+pub fn Drawing.csv(self, chunk: Chunk? = none) -> Text {
   var text = "x,y,z,side,material,ao0,ao1,ao2,ao3,split\n"
   for at in @voxels.keys().sorted_by(at => (at[1], at[2], at[0])) {
+    if chunk is some(box) and not box.has(at) { continue }
     plain = "{Char(@voxels[at])}"
     material = if plain == "," or plain == `"` {
       `"` + plain.replace(`"`, `""`) + `"`
