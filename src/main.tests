@@ -7,6 +7,7 @@ import ./mesh_model
 import ./model
 import ./pixels
 import ./surface
+import ./svg_reader { attribute, floats }
 
 const lone_table = """
   x,y,z,side,material,ao0,ao1,ao2,ao3,split
@@ -541,5 +542,41 @@ test "a box that misses the level, or holds only air or buried voxels, gives wha
     of_air = outputs_with("")
     write_file("level", "###\n###\n###\n\n".repeat(3) + "...\n")
     expect outputs_with(" --box {box}") == of_air
+  })
+}
+
+test "a box's picture is what an engine would draw from the box's table" (
+  seed: u64,
+  box_seed: u64,
+  view: View,
+) with scenarios {
+  drawn = model.drawing(seed, 7)
+  chunk = drawn.chunk(box_seed)
+  with_tool(() => {
+    write_file("level", drawn.text)
+    outcome = run_command("level -p - --view {view.name} {chunk.option()}")
+    expect outcome.exit_code == 0 and outcome.stderr == ""
+    expected = pixels.of_table(drawn.csv(chunk), drawn.colors, view.name, culls: true)
+    expect pixels.first_difference(pixels.of_svg(outcome.stdout), expected) is none
+  })
+}
+
+test "a box is drawn and framed as if it were alone, even where the level would hide it"
+    with scenarios {
+  with_tool(() => {
+    write_file("alone", "....\n...b\n")
+    write_file("hidden", "#...\n...b\n\n.\n\n.\n.\n.\n.....#\n")
+    expect run_command("hidden -p -").stdout.count("<use ") == 2 * 3  // b isn't drawn.
+    svg = run_command("hidden -p - --box 2,0,0,9,1,9").stdout
+    expect svg == run_command("alone -p -").stdout
+    expect floats(attribute(svg, "viewBox")) == [-4.29, 0.0, 119.43, 128.0]
+  })
+}
+
+test "a box whose faces all look away has an empty picture" with scenarios {
+  with_tool(() => {
+    write_file("air", ".\n")
+    expect run_command("nook -t - --box 0,0,0,0,0,0").stdout.lines().size == 1 + 3
+    expect run_command("nook -p - --box 0,0,0,0,0,0") == run_command("air -p -")
   })
 }

@@ -125,12 +125,14 @@ pub fn shades(colors: Map<u8, u32>, material: u8, side_name: Str) -> List<(F64, 
   })
 }
 
-// Draws every row, even those that face away, and keeps what's nearest at each pixel.
-pub fn of_table(text: Str, colors: Map<u8, u32>, view: Str) -> Pixels {
+// Draws every row, even those that face away, and keeps what's nearest at each pixel. A box's cut
+// leaves the backs of faces in view, which an engine that `culls` doesn't draw.
+pub fn of_table(text: Str, colors: Map<u8, u32>, view: Str, culls: Bool = false) -> Pixels {
   var nearest = Map<(Int, Int), F64>(), drawn = Pixels()
   for cells in csv.rows(text, ',')[1..] {
     numbers = cells.map(cell => cell.to_int() else 0)
     facing = Facing.from_name(cells[3]) else panic("{cells[3]} isn't a side")
+    if culls and project(facing.normal, view).1 < 0.0 { continue }
     stops = shades(colors, cells[4][0], cells[3])
     voxel = [numbers[0], numbers[1], numbers[2]]
     vertices = facing.corners.map(corner => project(model.plus(voxel, corner), view))
