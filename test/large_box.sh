@@ -1,0 +1,38 @@
+#!/bin/sh
+# Bakes boxes of large levels. The limit on CPU time leaves room for a slow machine, but not for
+# work that grows with the box's size, or for baking a whole checkerboard to keep one chunk.
+set -eu
+
+quickly() { (ulimit -t 2; "$PROGRAM" "$@"); }
+
+# A checkerboard of 256 voxels each way has 50 million faces.
+awk 'BEGIN {
+  for (x = 0; x < 128; x++) { even = even "#."; odd = odd ".#" }
+  for (y = 0; y < 256; y++) {
+    for (z = 0; z < 256; z++) print ((y + z) % 2 ? odd : even)
+    print ""
+  }
+}' > checks.txt
+
+# Each corner of an inner chunk has both side neighbors solid, even on the chunk's border.
+quickly checks.txt --box 16,1,16,31,64,31 --table chunk.csv --mesh chunk.ply --picture chunk.svg
+faces=$((6 * 16 * 64 * 16 / 2))
+[ "$(wc -l < chunk.csv)" -eq $((1 + faces)) ]
+[ "$(grep -c ',3,3,3,3,0$' chunk.csv)" -eq "$faces" ]
+grep -qx "element face $((2 * faces))" chunk.ply
+
+# A row of 50,000 voxels under 20,000 layers of one, so even its bounding box has a billion cells.
+awk 'BEGIN {
+  for (x = 0; x < 50000; x++) printf "#"
+  print ""
+  for (y = 0; y < 20000; y++) print "\n#"
+}' > sparse.txt
+
+far=999999999
+"$PROGRAM" sparse.txt --table whole.csv --mesh whole.ply --merge
+quickly sparse.txt --box 0,0,0,$far,$far,$far --table huge.csv --mesh huge.ply --merge
+cmp whole.csv huge.csv
+cmp whole.ply huge.ply
+
+quickly sparse.txt --box 50000,0,0,$far,$far,$far --table missed.csv
+[ "$(wc -l < missed.csv)" -eq 1 ]
