@@ -175,11 +175,12 @@ spec fn rank(side: Side) -> Int {
 // By y, z, x, and then side in README.md's order.
 pub spec fn is_in_order(found: [Face]) -> Bool {
   every later in 0..found.size {
-    every earlier in 0..later {
-      (a, b) = (found[earlier], found[later])
-      is_before(a.at, b.at.x, b.at.y, b.at.z) or (a.at == b.at and rank(a.side) < rank(b.side))
-    }
+    every earlier in 0..later { precedes(found[earlier], found[later]) }
   }
+}
+
+spec fn precedes(a: Face, b: Face) -> Bool {
+  is_before(a.at, b.at.x, b.at.y, b.at.z) or (a.at == b.at and rank(a.side) < rank(b.side))
 }
 
 spec fn is_done_before(level: Level, box: Region, found: [Face], x: Int, y: Int, z: Int) -> Bool {
@@ -192,6 +193,43 @@ spec fn is_done_before(level: Level, box: Region, found: [Face], x: Int, y: Int,
           0
         }
     }
+  }
+}
+
+// A box gives the faces that its voxels have in the whole bake, with the same values and order.
+pub proof fn a_box_only_leaves_faces_out(level: Level, box: Region) {
+  spec (whole, boxed) = (faces(level), faces(level, box))
+  claim boxed == whole.filter(face => holds(box, face.at))
+
+  spec kept = whole.filter(face => holds(box, face.at))
+  prove every face in boxed { whole.has(face) } by { has_every_baked_face(level, whole, face) }
+  prove every face in kept { boxed.has(face) } by { has_every_baked_face(level, boxed, face) }
+  same_members_sorted(boxed, kept, (a, b) => precedes(a, b))
+}
+
+pub proof fn a_box_around_the_level_changes_nothing(level: Level, box: Region) {
+  require every at: Point {
+    if solid(level, at.x, at.y, at.z) { holds(box, at) }
+  }
+
+  claim faces(level, box) == faces(level)
+
+  a_box_only_leaves_faces_out(level, box)
+}
+
+pub proof fn without_a_box_no_face_is_left_out(level: Level, at: Point, side: Side) {
+  claim copies(faces(level), at, side) == if is_exposed(level, at, side) { 1 } else { 0 }
+}
+
+proof fn has_every_baked_face(level: Level, found: [Face], face: Face) {
+  require every other in found { is_baked(level, other) }
+  require is_baked(level, face), copies(found, face.at, face.side) == 1
+
+  claim found.has(face)
+
+  if found.first_where(other => other.at == face.at and other.side == face.side) is some(other) {
+    prove is_baked(level, other)
+    prove other.corners == face.corners
   }
 }
 
