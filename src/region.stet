@@ -30,6 +30,13 @@ const max_digits = 9
 
 // The text is the lowest voxel's x, y and z, and then the highest one's.
 pub fn parse(text: Str) -> Region? {
+  spec parts = text.split(',').list()
+  claim (result is not none) == is_box(parts)
+  claim if result is some(box) {
+    [box.x.first, box.y.first, box.z.first, box.x.last, box.y.last, box.z.last]
+      == parts.map(digits => value_of_digits(digits, 10))
+  }
+
   [x0, y0, z0, x1, y1, z1] = text.split(',').list() else return none
   Region { x: try parse_span(x0, x1), y: try parse_span(y0, y1), z: try parse_span(z0, z1) }
 }
@@ -40,6 +47,9 @@ fn parse_span(lowest: Str, highest: Str) -> Span? {
 }
 
 fn parse_number(digits: Str) -> Size? {
+  claim (result is not none) == is_number(digits)
+  claim if result is some(number) { number == value_of_digits(digits, 10) }
+
   if digits.size > max_digits { return none }
   Size(try digits.parse_digits(10))
 }
@@ -50,4 +60,15 @@ pub spec fn holds(box: Region, at: Point) -> Bool {
   box.x.first <= at.x <= box.x.last
     and box.y.first <= at.y <= box.y.last
     and box.z.first <= at.z <= box.z.last
+}
+
+spec fn is_number(digits: [u8]) -> Bool {
+  1 <= digits.size <= 9 and every digit in digits { '0' <= digit <= '9' }
+}
+
+// `parts` is what's between the commas.
+spec fn is_box(parts: [Str]) -> Bool {
+  parts.size == 6 and (every digits in parts { is_number(digits) }) and every axis in 0..3 {
+    value_of_digits(parts[axis], 10) <= value_of_digits(parts[axis + 3], 10)
+  }
 }

@@ -59,13 +59,29 @@ pub proof fn nothing_solid_is_in_front_of_what_is_shown(
 
   a_line_comes_out(level, faces, sight, voxel, height)
   if faces.first_where(face => is_way_out(face, sight, height)) is some(face) {
-    if painted.first_where(other => hides(sight.view, other, face)) is some(kept) {
-      a_hidden_face_is_covered(sight, kept, face, height)
-      if painted.last_where(other => covers_spot(other, sight)) is some(shown) {
-        // The faces are sorted by depth, and `shown` is painted no earlier than `kept`.
-        prove depth(sight.view, kept.at) <= depth(sight.view, shown.at)
-        a_nearer_voxel_has_the_nearer_face(sight, shown, kept)
-      }
+    no_face_is_in_front_of_what_is_shown(faces, sight, face)
+  }
+}
+
+// A box's cut is open, so a solid voxel may be in front of what's shown there. But of whichever
+// faces are given, the one that's painted last at a spot is the nearest that looks at the camera.
+pub proof fn no_face_is_in_front_of_what_is_shown(faces: [Face], sight: Sight, face: Face) {
+  require misses_edges(sight), faces.has(face)
+  require looks_at_camera(sight.view, face.side), covers_spot(face, sight)
+
+  spec painted = sight.view.painting_order(faces)
+  spec height = crossing(sight, face.at, face.side)
+  claim painted.last_where(other => covers_spot(other, sight)) is some(shown)
+    and faces.has(shown)
+    and looks_at_camera(sight.view, shown.side)
+    and crossing(sight, shown.at, shown.side) >= height
+
+  if painted.first_where(other => hides(sight.view, other, face)) is some(kept) {
+    a_hidden_face_is_covered(sight, kept, face, height)
+    if painted.last_where(other => covers_spot(other, sight)) is some(shown) {
+      // The faces are sorted by depth, and `shown` is painted no earlier than `kept`.
+      prove depth(sight.view, kept.at) <= depth(sight.view, shown.at)
+      a_nearer_voxel_has_the_nearer_face(sight, shown, kept)
     }
   }
 }
