@@ -202,7 +202,7 @@ pub proof fn a_box_only_leaves_faces_out(level: Level, box: Region) {
   claim boxed == whole.filter(face => holds(box, face.at))
 
   spec kept = whole.filter(face => holds(box, face.at))
-  prove every face in boxed { whole.has(face) } by { has_every_baked_face(level, whole, face) }
+  prove every face in boxed { whole.has(face) }
   prove every face in kept { boxed.has(face) } by { has_every_baked_face(level, boxed, face) }
   same_members_sorted(boxed, kept, (a, b) => precedes(a, b))
 }
@@ -228,7 +228,6 @@ proof fn has_every_baked_face(level: Level, found: [Face], face: Face) {
   claim found.has(face)
 
   if found.first_where(other => other.at == face.at and other.side == face.side) is some(other) {
-    prove is_baked(level, other)
     prove other.corners == face.corners
   }
 }
