@@ -1,6 +1,5 @@
 // A plain model of the command, written from README.md and NOTES.md. It imports none of the
 // program, so that one slip can't change both.
-import arrays
 import random { Rng }
 
 // x, y and z.
@@ -99,10 +98,13 @@ pub fn Drawing.chunk(self, seed: u64) -> Chunk {
   var rng = random.new(seed)
   voxels = @voxels.keys()
   inside = rng.choice(voxels) else [0, 0, 0]
-  Chunk {
-    low: arrays.map(inside, at => max(0, at - rng.below(4))),
-    high: arrays.map(inside, at => at + rng.below(4)),
+  var chunk = Chunk { low: inside, high: inside }
+  for axis in 0..3 {
+    chunk.low[axis] = max(0, inside[axis] - rng.below(4))
+    chunk.high[axis] += rng.below(4)
   }
+
+  chunk
 }
 
 pub fn Chunk.option(self) -> Text {
