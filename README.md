@@ -68,24 +68,28 @@ The voxels outside the box still hide and shade those inside, so chunks fit toge
 
 ## What's proved, and what's tested
 Proved, for every level that fits in memory:
-- **Reading.** A text is accepted exactly when it has no mistake, and then gives the voxels and colors that it spells. A mistyped color with no spaces, such as `b=red`, is a valid row and not a mistake. The proof starts once the file has been read.
+- **Reading.** A level's text is accepted exactly when it has no mistake, and then gives the voxels and colors that it spells. A line such as `b=red` counts as a row, and not as a mistake.
 - **The bake** gives each face between a solid voxel and air exactly once, with its voxel's material, and no other face. They're ordered by y, z, x and side.
-- **A box** gives just the whole bake's faces for the voxels in it, with the same values and order. So one that holds every solid voxel gives the whole bake. Its text is accepted exactly when it's six numbers of one to nine digits with no lowest above its highest, and then gives those numbers.
-- **Corners.** Each one's value follows from its three neighbors as above. Making one of them solid never lightens it, and two faces of one flat floor or wall have the same value at a vertex that they share.
+- **A box** gives just the whole bake's faces for the voxels in it, with the same values and order. So one that holds every solid voxel gives the whole bake.
+- **A box's value** is accepted exactly when it's six numbers of one to nine digits, with no lowest above its highest. The box then has those numbers.
+- **Corners.** Each one's value follows from its three neighbors as above, and making one of them solid never lightens it. Where two faces of one flat floor or wall share a vertex, they give it the same value.
 - **Splits.** A quad is split along the diagonal with the smaller total, and from corner 0 in a tie. So the split never runs through a quad's only dark corner.
-- **The table's text** is the header and then a line for each face, with its values and split. The proof stops where those bytes are handed over to be saved or printed.
-- **The nearest faces.** Where a line of sight meets a solid voxel, the last face on that line in the painting order is a baked one, with nothing solid in front of it. With a box, it's the nearest of the box's faces on that line that look at the camera. That's for lines a thousandth of a voxel apart, but not those that meet an edge exactly. The proof stops at the order, before any SVG is written.
-- **The mesh's quads.** Merged or not, they cover each face exactly once and nothing else, and a quad has the character and the four values of every face that it covers. Its vertices outline just those faces, counterclockwise as seen from the air. Unmerged, there's one for each face, in order.
-- **Merging changes no point.** Blended across its two triangles, a stretched quad gives each point the same color and shadow as the face there would.
-- **A quad's lines** hold its vertices, its values and the triangles of its split. The header, the lines' order and numbering, and the colors themselves are only tested.
-- **The command.** The table's and the picture's writers get the bake of the file that was read, in the box if there is one and otherwise whole, and the mesh's gets its quads, merged only if that was asked for. The picture's and the mesh's get the level's colors, and the picture's gets the chosen view and the switch. Apart from `--help`, a run that exits with 0 has called each writer that was asked for, and no save has failed.
-- **The level file.** Only the saving of an output changes a file, and none is saved to a path until the system has said that it isn't the level. That can't stop another program from moving files meanwhile.
+- **The table's text** is the header and then a line for each face, with its values and split.
+- **The picture's order.** Faces are ordered from back to front, so that the last one at any spot is the nearest, and nothing solid is in front of it. With a box, it's only the nearest of the box's own faces that look at the camera. That's proved for spots a thousandth of a voxel apart, except those exactly on an edge.
+- **The mesh's quads,** merged or not, cover each face exactly once, and nothing else. A quad has the character and the four values of every face that it covers, and its vertices outline just those faces. Unmerged, there's one quad for each face, in order.
+- **Merging changes no shadow.** Every point of a merged quad has the same shadow as it would without `--merge`. The same goes for its color, given that only the character, side and value decide a vertex's color.
+- **A quad's text** has its own vertices and values, and the two triangles of its split.
+- **The command** hands the right things to the code that writes each output: the bake of the file that it read, the level's colors, and your `--box`, `--merge`, `--view` and `--diagonals`. If it exits with 0, other than for `--help`, that code has run for each output that you asked for, and no save has failed.
+- **The level file.** Only saving an output changes a file, and nothing is saved to a path until the system has said that it isn't the level. That can't stop another program from moving files meanwhile.
+
+**The proofs don't reach the finished files.** They cover the table's whole text, but only the picture's order, and the mesh's quads and the text of each one. Drawing the SVG, putting the PLY together, working out the colors and saving each file are only tested.
 
 Only tested:
-- The direction that each side faces and the corner offsets above, which the proofs take as given. Also reading the options, the exit codes of failures, and the place and wording of a mistake.
+- The direction that each side faces and the corner offsets above, which the proofs take as given. So it's only tested that faces and triangles go counterclockwise as seen from the air.
+- Reading the options, the exit codes of failures, and the place and wording of a mistake.
 - That each output reaches its own file or standard output. Generated levels of up to 12 voxels each way go through the command as text, and the whole table is compared with a plain model's.
 - Drawing the SVG: where faces land, their shading and their diagonals. The command's picture is compared, pixel by pixel, with what a depth buffer draws from the model's table. That's done from all four views, on generated levels of up to 7 voxels each way that choose colors, and on one larger level.
-- Which rectangles `--merge` chooses, and the mesh as a whole file. Both are compared with a plain model's, on generated levels of up to 8 voxels each way. The file is also read back as a renderer would, at four points of every face, merged and not.
+- Which rectangles `--merge` chooses, and that the mesh's file has its header and every quad, in order and rightly numbered. The file is compared with a plain model's, on generated levels of up to 8 voxels each way. It's also read back as a renderer would, at four points of every face, merged and not.
 - A box's outputs as whole files. They're compared with the same models on generated boxes, and the picture's model then leaves out the faces that look away. Also that a box around the whole level changes no byte of them, and that a huge box costs no more.
 - That each diagonal differs visibly from the face under it, whatever the level's colors.
 - That tops are brighter than south and north walls, and those than east and west ones, and that no two uncolored characters have the same color. Some are too close to tell apart, such as `%` and `~`.
