@@ -23,3 +23,24 @@ Most of these look deliberate, but each could hurt a user. The worst is first.
 8. **A level with the name of an output's temporary file is deleted.** `aobake .o.ply.854bec7e12448727.saving~ --mesh o.ply` exits with 0, and the level is gone. So is a table that's saved under that name. I don't count it against rule 7, since it takes that exact name, which no real level would have.
 9. **A merged mesh has corners on other quads' edges,** 152 of them in the courtyard, where a renderer may show pinholes. README.md warns of it. I didn't try a game engine.
 10. **Some default colors can't be told apart.** The tops of `%` and `~` are 211,119,195 and 211,120,194, and those of `A` and `c` are 202,204,118 and 199,207,118.
+
+## 2027-01-07, again, of b9ec936
+**No bug found.** I looked where the review above didn't. Its ten gaps are still open, and I add six.
+
+### What I tried
+- **Meshes in a renderer.** I drew the courtyard and hills of 64 × 24 × 64 with WebGL in Chromium, from 24 cameras each, with back faces culled. Unmerged chunks, loaded together, look just like the whole mesh, with no crack. Merged ones have pinholes (14 below).
+- **Pictures in Chromium.** Hills of 64 to 512 columns each way, the ticket's chunk, ten colors from black to white, and the courtyard moved up to a million voxels east, which still draws well.
+- **Options and paths.** About 80 command lines: joined and missing values, `..` through links and missing folders, trailing slashes, names of 255 bytes or not in UTF-8, and the outputs' modes. None replaced the level that it named, or let two outputs meet.
+- **Streams.** Pipes that stall for over two minutes, sockets, a terminal, closed and nonblocking streams, a limit on file size, and three signals during a save. Each output was whole, or the run failed and the old file stayed. A socket as the level, or a `/dev/fd/3` that already has text, is refused with a message.
+- **Text.** The courtyard cut short at each of its 1,244 bytes, two levels joined, the same level twice, and control characters.
+- **Time.** Merging grew in step with the faces, on checkerboards and on triangular floors and walls. README.md's merged checkerboard took 33 s when printed to `/dev/null`, near its 27 s. So the 62 s above may have been the disk.
+
+### For the owner to decide
+The worst is first.
+
+11. **Forgetting an output's name can destroy another level.** With a.txt and b.txt both levels, `aobake --mesh *.txt` exits with 0 and replaces a.txt with the mesh of b.txt. Rule 7 guards only the level that's read, and refusing a table as a level, as 1 asks, wouldn't stop this. Should a save refuse to replace a file that isn't empty and doesn't start as that kind of output does?
+12. **A level that's empty or cut short replaces good outputs, with no warning.** `false | aobake /dev/stdin --mesh level.ply` exits with 0 and leaves a mesh with no quads. Of the courtyard's 1,244 cuts, 1,196 are accepted, since the format has no end mark. NOTES.md allows a level of air. Should one with no row at all be refused?
+13. **`--diagonals` fades away on a large level.** The lines shrink with the picture, which fits its window. At 1,400 × 1,000 they're faint on hills of 64 × 64 columns, and can't be seen on README.md's 256 × 256. They're clear on a chunk. Should README.md say to use `--box` for them?
+14. **The pinholes of 9 are real.** The merged courtyard showed the background through about 19 pixels of each 1,280 × 720 frame, and the merged hills through about 54. Every frame had some, whole or in chunks, and no unmerged one had any. That was a software renderer with no antialiasing, and a GPU may show fewer. README.md warns of them, but both of its mesh examples use `--merge`. Should they?
+15. **A large picture is slow to open.** README.md's hills took Chromium 12 s to show, and hills of 512 × 64 × 512 took 58 s, though the tool wrote them in 0.4 s. Is a PPM wanted for such levels?
+16. **Some faces show little in the picture.** Where a nearer voxel hides half of a face, its edge can cover nearly all of that face's pink diagonal, as on the top and the south side of the courtyard's 3,4,0 from `se`. A black material shows no shadow or shape, and a top of `#1d2330` is the background's own color.
