@@ -1,6 +1,7 @@
 // These tests run the real main on a simulated machine.
 import server/scenarios {
-  CommandResult, check_all_or_nothing, check_concurrent, read_file, run_command, write_file,
+  CommandResult, check_all_or_nothing, check_concurrent, main_host, read_file, run_command,
+  write_file,
 }
 import ./known_meshes
 import ./mesh_model
@@ -578,5 +579,75 @@ test "a box whose faces all look away has an empty picture" with scenarios {
     write_file("air", ".\n")
     expect run_command("nook -t - --box 0,0,0,0,0,0").stdout.lines().size == 1 + 3
     expect run_command("nook -p - --box 0,0,0,0,0,0") == run_command("air -p -")
+  })
+}
+
+fn all_files() -> Map<Text, List<u8>> { main_host().edit_disk(disk => copy disk.files) }
+
+// A refused run prints only its message, leaves every file as it was, and makes no new one.
+fn expect_refused(arguments: Str, exit_code: u8, message: Str) {
+  before = all_files()
+  expect run_command(arguments) == refusal(exit_code, message)
+  expect all_files() == before
+}
+
+test "forgetting the mesh's name doesn't replace another level" with scenarios {
+  expected = """
+    x,y,z,side,material,ao0,ao1,ao2,ao3,split
+    0,0,0,west,#,0,0,0,0,0
+    0,0,0,top,#,0,0,0,0,0
+    0,0,0,bottom,#,0,0,0,0,0
+    0,0,0,south,#,0,0,0,0,0
+    0,0,0,north,#,0,0,0,0,0
+    1,0,0,east,b,0,0,0,0,0
+    1,0,0,top,b,0,0,0,0,0
+    1,0,0,bottom,b,0,0,0,0,0
+    1,0,0,south,b,0,0,0,0,0
+    1,0,0,north,b,0,0,0,0,0
+
+    """
+  with_tool(() => {
+    write_file("a.txt", "b = #e0906c\n#b\n")
+    write_file("b.txt", "#\n")
+    expect_refused("--mesh a.txt b.txt", 2, "--mesh would replace a.txt, which isn't a mesh")
+    expect run_command("a.txt --table -") == CommandResult { stdout: expected }
+  })
+}
+
+test "swapping the level and its table doesn't replace the level" with scenarios {
+  with_tool(() => {
+    write_file("level.txt", "#\n")
+    expect run_command("level.txt --table level.csv") == CommandResult {}
+    expect_refused(
+      "level.csv --table level.txt --mesh -",
+      2,
+      "--table would replace level.txt, which isn't a table",
+    )
+  })
+}
+
+test "an empty file is replaced, and so is a mesh with CR LF" with scenarios {
+  expected = """
+    x,y,z,side,material,ao0,ao1,ao2,ao3,split
+    0,0,0,east,#,0,0,0,0,0
+    0,0,0,west,#,0,0,0,0,0
+    0,0,0,bottom,#,0,0,0,0,0
+    0,0,0,south,#,0,0,0,0,0
+    0,0,0,north,#,0,0,0,0,0
+    0,1,0,east,b,0,0,0,0,0
+    0,1,0,west,b,0,0,0,0,0
+    0,1,0,top,b,0,0,0,0,0
+    0,1,0,south,b,0,0,0,0,0
+    0,1,0,north,b,0,0,0,0,0
+
+    """
+  with_tool(() => {
+    write_file("level.txt", "#\n\nb\n")
+    write_file("old.ply", mesh_model.header(0, 0).replace("\n", "\r\n"))
+    write_file("empty.svg", "")
+    expect run_command("level.txt --mesh old.ply --picture empty.svg --table - --merge --merge")
+      == CommandResult { stdout: expected }
+    expect read_file("old.ply") == mesh_model.merged(expected, Map())
+    expect read_file("empty.svg") == run_command("level.txt -p -").stdout
   })
 }
