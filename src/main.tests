@@ -7,6 +7,7 @@ import ./known_meshes
 import ./mesh_model
 import ./model
 import ./pixels
+import ./slips { Kind, Slip, kind_of, old_picture, old_table }
 import ./surface
 import ./svg_reader { attribute, floats }
 
@@ -649,5 +650,73 @@ test "an empty file is replaced, and so is a mesh with CR LF" with scenarios {
       == CommandResult { stdout: expected }
     expect read_file("old.ply") == mesh_model.merged(expected, Map())
     expect read_file("empty.svg") == run_command("level.txt -p -").stdout
+  })
+}
+
+fn make_link(target: Str, at: Str) {
+  main_host().run_function(() => {
+    file_details.make_symlink_below(io.Folder.open_to_edit("."), at, target) catch e {
+      panic("no link: {e}")
+    }
+  })
+}
+
+// Checks the rules in NOTES.md that keep a slip from losing the user's work.
+fn expect_no_loss(slip: Slip) {
+  for name, contents in slip.files { write_file(name, contents) }
+  for name, target in slip.links { make_link(target, name) }
+  before = all_files()
+  outcome = run_command(slip.arguments())
+  after = all_files()
+  for name, was in before {
+    if was.size > 0 and after.get(name) is some(now) and now != was {
+      expect kind_of(was) is not none and kind_of(was) == kind_of(now)
+    }
+  }
+
+  if outcome.exit_code != 0 {
+    expect outcome.exit_code is 1 | 2 and after == before
+    return
+  }
+
+  level_name = slip.file_behind(slip.level)
+  expect read_file(level_name) == slip.files[level_name]
+  for (kind, name) in slip.outputs {
+    expect read_file(slip.file_behind(name)) == run_command("{slip.level} {kind.option} -").stdout
+  }
+}
+
+test "no slip on the command line loses any work" (seed: u64) with scenarios {
+  with_tool(() => expect_no_loss(slips.draw(seed, ["a", "b", "c", "d", "e", "f"])))
+}
+
+// Each way to cut an old output short near its start, or to change one byte there.
+fn near_misses(output: Str) -> List<Text> {
+  var texts = List<Text>()
+  for at in 0..min(output.size, 44) {
+    texts.push(output[..at])
+    texts.push(output[..at] + "?" + output[at + 1..])
+  }
+
+  texts
+}
+
+test "an output replaces exactly the files that are empty or start as it does" with scenarios {
+  kind = each(Kind.all)
+  output = each(old_table, old_picture, "ply\nformat ascii 1.0\n", "ply\r\nformat ascii 1.0\r\n")
+  name = each("old", "link")
+  with_tool(() => {
+    make_link("old", "link")
+    fresh = run_command("lone {kind.option} -").stdout
+    for contents in near_misses(output) {
+      write_file("old", contents)
+      outcome = run_command("lone {kind.option} {name}")
+      if contents.is_empty() or kind_of(contents) == kind {
+        expect outcome == CommandResult {} and read_file("old") == fresh
+      } else {
+        expect outcome.exit_code == 2 and read_file("old") == contents
+        expect outcome.stderr.starts_with("aobake: {kind.option} would replace {name}, ")
+      }
+    }
   })
 }
