@@ -15,6 +15,8 @@ None.
 9. Merging never changes the color or the shadow at any point of the surface.
 10. No output has a face of a voxel that's outside the box.
 11. A box that holds the whole level gives every output exactly as it is without one.
+12. A file that isn't empty is only ever replaced by the kind of output that it starts as.
+13. A run that exits with 1 or 2 changes no file.
 
 ## Other rules
 - Every face with air in front of it is visible, on all six sides and in sealed rooms too. The picture has those that its own camera sees.
@@ -40,5 +42,7 @@ None.
 - Leading zeros count toward the nine digits of a box's number, so `0000000001` is a wrong option. If `--box` is given twice, only the last is read, as with `--view`.
 - The whole level is read whatever the box, so its colors count and its mistakes are refused wherever they stand. A huge box costs no more than one that just holds the level.
 - A run is refused before it writes anything if an output is the level, or two outputs are one file. That goes for any link to it, even before it exists, and for `-` when standard output leads there, unless that is a terminal or another device. Only one output can be `-`.
+- What an output would replace is checked after the level's mistakes and those clashes, and in the order of saving. Only the file's first bytes are read, and an empty file needn't be readable.
+- Nothing is replaced by writing to a descriptor such as `/dev/stderr` or `/dev/fd/3`, or through a link to the file that standard output or standard error goes to, so what those hold isn't checked. A file that's named directly is checked, even if standard output goes there too.
 - Each output is replaced whole, the table first, then the picture, and the mesh last. So if one can't be written, those before it are already new, and those after it are left alone. But if a path can't be checked for a clash, as with a link that loops, none is written.
 - A run that's interrupted while it saves can leave a hidden `.saving~` file beside the output. The next save of that output removes it.

@@ -9,7 +9,17 @@ Bakes soft corner shadow (ambient occlusion) into a voxel level. It writes a col
 
 Give any of `--mesh`, `--picture` and `--table`, with `-` to print one of them. `--merge` makes the mesh smaller. `--diagonals` draws each face's split: pink where the other split would change the shadow, and faint white where it wouldn't. On a face of nearly the same color, the pink is paler and the white is gray. `--view` is the corner that the camera is above: `se` (the default), `sw`, `nw` or `ne`. Those two affect only the picture.
 
-It exits with 1 for a mistake in the level, 2 for a wrong option or a level that can't be read, and 3 for an output that can't be written.
+It exits with 1 for a mistake in the level, 2 for a wrong option, a refused file or a level that can't be read, and 3 for an output that can't be written. A run that exits with 1 or 2 changes no file.
+
+## What an output may replace
+An output replaces a file only if that's empty, or starts as the same kind of output does:
+- a table, with `x,y,z,side,material,ao0,ao1,ao2,ao3,split`
+- a picture, with `<svg xmlns=`
+- a mesh, with `ply`, then LF or CR LF, and then `format ascii 1.0`
+
+Any other file, even through a link, refuses the run with 2 before anything is written or printed. So a slip such as `--mesh *.txt` can't replace a level. If the file can't be read to tell, the run exits with 3 and writes nothing. `-`, pipes, devices and `/dev/stdout` replace nothing, so they aren't checked.
+
+**A file of your own that starts in one of those ways is still replaced,** such as an SVG that you drew or a mesh from another tool.
 
 ## The level
     // A floor, and two brick walls that meet.
@@ -81,6 +91,8 @@ Proved, for every level that fits in memory:
 - **A quad's text** has its own vertices and values, and the two triangles of its split.
 - **The command** hands the right things to the code that writes each output: the bake of the file that it read, the level's colors, and your `--box`, `--merge`, `--view` and `--diagonals`. If it exits with 0, other than for `--help`, that code has run for each output that you asked for, and no save has failed.
 - **The level file.** Only saving an output changes a file, and nothing is saved to a path until the system has said that it isn't the level. That can't stop another program from moving files meanwhile.
+- **Other files.** Nothing is saved or printed until what each output would replace has been found to be empty, or to start as its kind does. Finding that file and reading its start are only tested, and so are the three starts. Another program can still put a file there meanwhile.
+- **A refused run.** One that exits with 1 or 2 has saved and printed no output.
 
 **The proofs don't reach the finished files.** They cover the table's whole text, but only the picture's order, and the mesh's quads and the text of each one. Drawing the SVG, putting the PLY together, working out the colors and saving each file are only tested.
 

@@ -8,6 +8,7 @@ import ./face_table
 import ./level { Level }
 import ./merge
 import ./mesh
+import ./output { Output, start_size }
 import ./picture { Style }
 import ./quad
 import ./region { Region }
@@ -116,6 +117,39 @@ fn refuse_sharing(both_options: Str, earlier: cli.FileOrDash?, later: cli.FileOr
   }
 }
 
+fn refuse_other_files(options: Options) {
+  if options.table_file?.file() is some(csv) { refuse_other_file(:csv, csv) }
+  if options.picture_file?.file() is some(svg) { refuse_other_file(:svg, svg) }
+  if options.mesh_file?.file() is some(ply) { refuse_other_file(:ply, ply) }
+}
+
+fn refuse_other_file(kind: Output, file: cli.File) {
+  start = start_of_replaced(file.path()) catch e {
+    fail Failure.write_failed("{kind.option} can't read what it would replace: {e.unquoted()}")
+  }
+
+  if not kind.may_replace(start) {
+    fail Failure.clash("{kind.option} would replace {file.text()}, which isn't a {kind.noun}")
+  }
+}
+
+// The first bytes of the file that a save to this path would replace, or nothing if there's none.
+fn start_of_replaced(path: Path) -> List<u8> {
+  found = io.stat(path) else return []
+  if found.kind is not :file or found.size == 0 or is_stream(path) { return [] }
+  var start = List.filled(start_size, u8(0))
+  size = io.open(path).read_at(0, edit start)
+  start.truncate(size)
+  start
+}
+
+// A name such as /dev/stdout may lead to a regular file, but a save never replaces that. It follows
+// no link in /dev, and `resolve_link` is denied for any other link that it wouldn't follow.
+fn is_stream(path: Path) -> Bool {
+  target = file_details.resolve_link(path) catch io.Error { reason: :denied, .. } { return true }
+  io.stat_no_follow(target)?.kind == :link
+}
+
 fn run(options: Options) {
   // Each writer is called once if it's asked for, with the level's own faces and the user's
   // options.
@@ -162,8 +196,15 @@ fn run(options: Options) {
     }
   }
 
+  claim before io.save_or_print(_, _) {
+    was_cleared(:csv, options.table_file)
+      and was_cleared(:svg, options.picture_file)
+      and was_cleared(:ply, options.mesh_file)
+  }
+
   grid = read_level(options.level_file)
   refuse_clashes(options)
+  refuse_other_files(options)
   faces = bake.faces(grid, options.box else region.everywhere)
   if options.table_file is some(csv) {
     io.save_or_print(csv.path(), add => face_table.write(faces, add)) catch e {
@@ -198,6 +239,13 @@ spec fn are_baked_from(faces: [Face], options: Options) -> Bool {
   }
 }
 
+// Whether this output, if it names a file, was found to replace nothing but its own kind.
+spec fn was_cleared(kind: Output, output: cli.FileOrDash?) -> Bool {
+  if output is some(named) and named.file() is some(file) {
+    any start_of_replaced(path) returned start { path == file.path() and kind.may_replace(start) }
+  }
+}
+
 fn main() -> u8 {
   claim before run(given) {
     any cli.read<Options>(_, _, _, _, _) returned parsed { given == parsed }
@@ -205,6 +253,9 @@ fn main() -> u8 {
 
   // --help also exits with 0, and comes from cli.read as a failure.
   claim result != 0 or cli.read<Options>(_, _, _, _, _) failed or run returned _
+
+  // A refused run changes no file.
+  claim if result == 1 or result == 2 { io.save_or_print never called }
 
   options = cli.read<Options>("aobake") catch e { return cli.report(e) }
   run(options) catch failure {

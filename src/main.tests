@@ -84,7 +84,7 @@ test "a level of air has a table with no rows" with scenarios {
 
 test "a level that can't be read leaves the old table alone" with scenarios {
   with_tool(() => {
-    write_file("out.csv", "old")
+    write_file("out.csv", old_table)
     write_file("bad", "##\n# #\n")
     expect run_command("bad -t out.csv")
       == refusal(1, "bad:2:2: a row can't have spaces, so write . for air")
@@ -92,17 +92,17 @@ test "a level that can't be read leaves the old table alone" with scenarios {
     expect run_command("bad -t out.csv")
       == refusal(1, "bad:1:2: a voxel has to be a printable ASCII character")
     expect run_command("gone -t out.csv") == refusal(2, "gone: no such file or folder")
-    expect read_file("out.csv") == "old"
+    expect read_file("out.csv") == old_table
   })
 }
 
 test "a comment that ends with a lone CR doesn't swallow the rows after it" with scenarios {
   with_tool(() => {
-    write_file("out.csv", "old")
+    write_file("out.csv", old_table)
     write_file("mac", "// A step.\r##\r\r#\r")
     expect run_command("mac -t out.csv")
       == refusal(1, "mac:1:11: a line has to end with LF or CR LF, and not CR alone")
-    expect read_file("out.csv") == "old"
+    expect read_file("out.csv") == old_table
   })
 }
 
@@ -157,7 +157,7 @@ test "the outputs clash exactly when they're one file" with scenarios {
   (table_name, table_file) = output_names[each(0..output_names.size)]
   (picture_name, picture_file) = output_names[each(0..output_names.size)]
   with_tool(() => {
-    write_file("dir/old", "old")
+    write_file("dir/old", "")
     outcome = run_command("lone -t {table_name} -p {picture_name}")
     if table_file == picture_file {
       expect outcome == refusal(2, "--picture and --table can't go to the same place")
@@ -243,14 +243,14 @@ test "an output that can't be written is reported" with scenarios {
 
 test "whatever fails, the table is the old one or the new one" with scenarios {
   with_tool(() => {
-    write_file("out.csv", "old")
+    write_file("out.csv", old_table)
     check_all_or_nothing("nook -t out.csv")
   })
 }
 
 test "whatever fails, the picture is the old one or the new one" with scenarios {
   with_tool(() => {
-    write_file("out.svg", "old")
+    write_file("out.svg", old_picture)
     check_all_or_nothing("nook -p out.svg")
   })
 }
@@ -325,7 +325,7 @@ test "the mesh is written last" with scenarios {
 
 test "whatever fails, the mesh is the old one or the new one" with scenarios {
   with_tool(() => {
-    write_file("out.ply", "old")
+    write_file("out.ply", known_meshes.post())
     check_all_or_nothing("nook -m out.ply")
   })
 }
@@ -718,5 +718,49 @@ test "an output replaces exactly the files that are empty or start as it does" w
         expect outcome.stderr.starts_with("aobake: {kind.option} would replace {name}, ")
       }
     }
+  })
+}
+
+test "another file is refused before any output is written or printed" with scenarios {
+  (options, message) = each(
+    ("-t - -p new -m nook", "--mesh would replace nook, which isn't a mesh"),
+    ("-t new -p old.csv -m -", "--picture would replace old.csv, which isn't a picture"),
+    ("-t old.csv -m nook", "--mesh would replace nook, which isn't a mesh"),
+  )
+  with_tool(() => {
+    write_file("old.csv", old_table)
+    expect_refused("lone {options}", 2, message)
+  })
+}
+
+test "the other refusals come before that of another file" with scenarios {
+  with_tool(() => {
+    write_file("bad", "# #\n")
+    expect_refused("bad -t nook", 1, "bad:1:2: a row can't have spaces, so write . for air")
+    expect_refused("gone -t nook", 2, "gone: no such file or folder")
+    expect_refused("lone -t nook -m lone", 2, "--mesh would overwrite the level")
+    expect_refused(
+      "lone -t nook -p out -m out",
+      2,
+      "--mesh and --picture can't go to the same place",
+    )
+  })
+}
+
+test "a file that can't be read isn't replaced, unless it's empty" with scenarios {
+  with_tool(() => {
+    write_file("old.ply", known_meshes.post())
+    main_host().run_function(() => {
+      file_details.chmod("old.ply", 0o200) catch e { panic("no chmod: {e}") }
+    })
+
+    expect_refused(
+      "lone -t new.csv -p - -m old.ply",
+      3,
+      "--mesh can't read what it would replace: old.ply: access is denied",
+    )
+    write_file("old.ply", "")
+    expect run_command("lone -m old.ply") == CommandResult {}
+    expect read_file("old.ply") == run_command("lone -m -").stdout
   })
 }

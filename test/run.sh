@@ -72,6 +72,46 @@ cat nook.txt | "$PROGRAM" /dev/fd/3 --table from_pipe.csv 3<&0
 cmp from_pipe.csv nook.csv
 "$PROGRAM" nook.txt --table /dev/fd/3 3>&1 > /dev/null | cmp - nook.csv
 
+# No name for another file lets an output replace it, even if standard output leads there too.
+echo 'My log.' > log
+cp log old_log
+ln -s log soft_log
+ln -s soft_log chained_log
+ln log hard_log
+for name in log soft_log chained_log hard_log; do
+  expect_exit 2 nook.txt --table - --mesh $name
+  grep -qx -- "aobake: --mesh would replace $name, which isn't a mesh" err
+  [ ! -s out ]
+done
+code=0
+"$PROGRAM" nook.txt --table log >> log 2> err || code=$?
+[ "$code" = 2 ]
+cmp log old_log
+
+# A stream is added to, whatever its file holds.
+ln -s /dev/stdout to_stdout
+for name in - /dev/stdout /dev/fd/1 to_stdout; do
+  cp old_log log
+  "$PROGRAM" nook.txt --table $name >> log
+  cat old_log nook.csv | cmp - log
+done
+cp old_log log
+"$PROGRAM" nook.txt --table /dev/stderr 2>> log
+cat old_log nook.csv | cmp - log
+
+# A named pipe is written, and nothing is read from it.
+mkfifo pipe
+timeout 20 cat pipe > from_fifo.csv &
+expect_exit 0 nook.txt --table pipe
+wait $!
+cmp from_fifo.csv nook.csv
+
+# Only the start of an old output is read. This one is 20 GB long, but takes no room.
+cp nook.ply huge.ply
+truncate -s 20G huge.ply
+(ulimit -t 2; expect_exit 0 nook.txt --mesh huge.ply)
+cmp huge.ply nook.ply
+
 expect_exit 2 missing --table -
 grep -q 'no such file or folder' err
 
