@@ -764,3 +764,13 @@ test "a file that can't be read isn't replaced, unless it's empty" with scenario
     expect read_file("old.ply") == run_command("lone -m -").stdout
   })
 }
+
+test "a level with no rows doesn't replace a good mesh" with scenarios {
+  text = each("", "// Made by a script.\nb = #e0906c\n\n")
+  with_tool(() => {
+    write_file("level.txt", text)
+    write_file("level.ply", known_meshes.post())
+    expect_refused("level.txt --mesh level.ply", 1, "level.txt: the level has no rows")
+    expect_refused("level.txt --table -", 1, "level.txt: the level has no rows")
+  })
+}

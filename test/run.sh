@@ -112,6 +112,12 @@ truncate -s 20G huge.ply
 (ulimit -t 2; expect_exit 0 nook.txt --mesh huge.ply)
 cmp huge.ply nook.ply
 
+# A generator that fails leaves the old mesh alone.
+cp nook.ply kept.ply
+false | expect_exit 1 /dev/stdin --mesh kept.ply
+grep -qx 'aobake: /dev/stdin: the level has no rows' err
+cmp kept.ply nook.ply
+
 expect_exit 2 missing --table -
 grep -q 'no such file or folder' err
 
