@@ -48,8 +48,11 @@ pub data Mistake { line: Int, column: Int, problem: Problem }
 
 // Layers are written from the bottom up, with blank lines between them.
 pub fn parse(text: Str) -> Level {
-  claim succeeds == is_valid(text.lines())
+  claim succeeds == (is_valid(text.lines()) and has_row(text.lines()))
   claim if succeeds { is_written_as(result, text.lines()) }
+
+  // What a failed generator leaves is never taken for a level.
+  claim if succeeds { result.layers.size > 0 }
 
   var layers = List<List<Row>>(), layer = List<Row>(), palette = Palette()
   lines = text.lines()

@@ -59,6 +59,10 @@ pub spec fn is_valid(lines: [Str]) -> Bool {
   }
 }
 
+pub spec fn has_row(lines: [Str]) -> Bool {
+  any line in lines { kind(line) == :row }
+}
+
 // The rows between one blank line and the next, even where there are none.
 spec fn paragraphs(lines: [Str]) -> List<List<List<Material?>>> {
   claim result.size > 0
