@@ -28,7 +28,7 @@ None.
 - A line ends with LF or CR LF. A CR with more text after it on the line is refused, even in a comment.
 - A character can be given only one color. Without one, `#` is pale stone, and any other has a fixed hue that depends only on the character, even where two look alike, as `A` and `c` do.
 - A color that lacks its spaces, such as `b=#c9694a`, is refused and not read as a row. Only that exact form is: `b=red` and `b=#c96` are rows. The row `#=#bbbbbb` needs a `.` at its end.
-- A level with no solid voxel gives a table with no rows, a mesh with no quads and an empty picture. So does a box with nothing to bake, whether it misses the level or is buried in it.
+- A level whose rows are all air gives a table with no rows, a mesh with no quads and an empty picture. So does a box with nothing to bake, whether it misses the level or is buried in it.
 - The table's rows are ordered by y, z, x, and then side in README.md's order. A material of `,` or `"` is quoted.
 - The picture is framed to what it draws. It has no size of its own, and fits its window.
 - In the picture and the mesh, tops are brightest, then south and north walls, and then east and west ones. Bottoms get a fifth of a top's light. That isn't in the table.
@@ -41,8 +41,9 @@ None.
 - `--merge` joins only the box's own rows, so a rectangle never leaves the box.
 - Leading zeros count toward the nine digits of a box's number, so `0000000001` is a wrong option. If `--box` is given twice, only the last is read, as with `--view`.
 - The whole level is read whatever the box, so its colors count and its mistakes are refused wherever they stand. A huge box costs no more than one that just holds the level.
+- A level's mistakes, such as having no rows, are reported before anything about the outputs' files.
 - A run is refused before it writes anything if an output is the level, or two outputs are one file. That goes for any link to it, even before it exists, and for `-` when standard output leads there, unless that is a terminal or another device. Only one output can be `-`.
-- What an output would replace is checked after the level's mistakes and those clashes, and in the order of saving. Only the file's first bytes are read, and an empty file needn't be readable.
+- What an output would replace is checked after those clashes, and in the order of saving. Only the file's first bytes are read, and an empty file needn't be readable.
 - Nothing is replaced by writing to a descriptor such as `/dev/stderr` or `/dev/fd/3`, or through a link to the file that standard output or standard error goes to, so what those hold isn't checked. A file that's named directly is checked, even if standard output goes there too.
 - Each output is replaced whole, the table first, then the picture, and the mesh last. So if one can't be written, those before it are already new, and those after it are left alone. But if a path can't be checked for a clash, as with a link that loops, none is written.
 - A run that's interrupted while it saves can leave a hidden `.saving~` file beside the output. The next save of that output removes it.

@@ -37,6 +37,8 @@ Layers go from the bottom up (y), with blank lines between them. In a layer, row
 
 Write a color in just that form, with both spaces and six hex digits. A line such as `b=red` or `b=#c96` is read as a row of voxels, with no warning, and shifts the rest of its layer.
 
+A level with no row at all is a mistake, so a generator that fails before its first row replaces no output. For a level of air, write a single `.`. **A level that's cut short after its first row has begun may still bake,** since nothing marks its end.
+
 ## The table
 It's CSV, with a row for each face that has air in front of it. This is the floor in the corner of the level above:
 
@@ -78,7 +80,7 @@ The voxels outside the box still hide and shade those inside, so chunks fit toge
 
 ## What's proved, and what's tested
 Proved, for every level that fits in memory:
-- **Reading.** A level's text is accepted exactly when it has no mistake, and then gives the voxels and colors that it spells. A line such as `b=red` counts as a row, and not as a mistake.
+- **Reading.** A level's text is accepted exactly when it has a row and no mistake, and then gives the voxels and colors that it spells. A line such as `b=red` counts as a row, and not as a mistake.
 - **The bake** gives each face between a solid voxel and air exactly once, with its voxel's material, and no other face. They're ordered by y, z, x and side.
 - **A box** gives just the whole bake's faces for the voxels in it, with the same values and order. So one that holds every solid voxel gives the whole bake.
 - **A box's value** is accepted exactly when it's six numbers of one to nine digits, with no lowest above its highest. The box then has those numbers.

@@ -46,6 +46,9 @@ pub table Problem | message: Str {
 // Both numbers start at 1.
 pub data Mistake { line: Int, column: Int, problem: Problem }
 
+// The one mistake that has no place in the text.
+pub data NoRows {}
+
 // Layers are written from the bottom up, with blank lines between them.
 pub fn parse(text: Str) -> Level {
   claim succeeds == (is_valid(text.lines()) and has_row(text.lines()))
@@ -74,6 +77,7 @@ pub fn parse(text: Str) -> Level {
   }
 
   if not layer.is_empty() { layers.push(layer) }
+  if layers.is_empty() { fail NoRows {} }
   Level { layers, palette }
 }
 

@@ -21,7 +21,13 @@ test "a layer of air keeps its height" {
   expect parse("#\n\n.\n\n#").is_solid(Point { x: 0, y: 2, z: 0 })
 }
 
-expect parse("").layers.is_empty()
+test "a text with no row is refused, unless it has another mistake" {
+  text = each("", "\n \t\r\n", "\u{feff}", "// #\n", "b = #123456\n\n")
+  expect parse(text) fails NoRows {}
+  expect parse(text + "b = red") fails Mistake { problem: :bad_color, .. }
+  expect parse(text + ".").layers == parse(".").layers
+}
+
 expect parse("##\n# #") fails Mistake { line: 2, column: 2, problem: :space }
 expect parse("\t#") fails Mistake { line: 1, column: 1, problem: :space }
 expect parse("##// wall") fails Mistake { line: 1, column: 3, problem: :slash }
@@ -62,11 +68,17 @@ test "a level reads back as it was written" (drawn: List<List<Row>>) {
     text.add("\n")
   }
 
-  expect parse(text).layers == layers
+  if layers.is_empty() {
+    expect parse(text) fails NoRows {}
+  } else {
+    expect parse(text).layers == layers
+  }
 }
 
 test "a mistake names a line that's there" (text: Text) {
-  _ = parse(text) catch mistake {
-    expect 1 <= mistake.column <= text.lines()[mistake.line - 1].size
+  _ = parse(text) catch e {
+    if e is Mistake(mistake) {
+      expect 1 <= mistake.column <= text.lines()[mistake.line - 1].size
+    }
   }
 }

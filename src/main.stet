@@ -58,10 +58,11 @@ fn read_level(file: cli.File) -> Level {
   bytes = io.read(file.path()) catch e { fail Failure.read_failed(e.unquoted()) }
 
   // A byte that isn't UTF-8 is harmless in a comment, and in a row it's reported by its place.
-  level.parse(bytes.utf8_lossy()) catch mistake {
-    fail Failure.bad_level(
-      "{file.text()}:{mistake.line}:{mistake.column}: {mistake.problem.message}"
-    )
+  level.parse(bytes.utf8_lossy()) catch e {
+    fail Failure.bad_level(match e {
+      level.Mistake(at) => "{file.text()}:{at.line}:{at.column}: {at.problem.message}"
+      level.NoRows(_) => "{file.text()}: the level has no rows"
+    })
   }
 }
 

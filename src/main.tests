@@ -77,7 +77,7 @@ test "a level whose line endings change partway is baked whole, or refused" (see
 
 test "a level of air has a table with no rows" with scenarios {
   with_tool(() => {
-    write_file("air", each("", "..\n"))
+    write_file("air", each(".", "..\n"))
     expect run_command("air -t -") == CommandResult { stdout: "{lone_table.lines()[0]}\n" }
   })
 }

@@ -19,5 +19,5 @@ test "an open white bottom has a fifth of a top's light" {
 }
 
 test "a level of air gives only the header" {
-  expect mesh_of(each("", "...\n")) == mesh_model.header(0, 0)
+  expect mesh_of(each(".", "...\n")) == mesh_model.header(0, 0)
 }
