@@ -774,3 +774,25 @@ test "a level with no rows doesn't replace a good mesh" with scenarios {
     expect_refused("level.txt --table -", 1, "level.txt: the level has no rows")
   })
 }
+
+test "an option with a value can't be given twice, however it's spelled" with scenarios {
+  (options, name) = each(
+    ("-t a.csv -t b.csv", "--table"),
+    ("-t a.csv --table -", "--table"),
+    ("-ta.csv --table=a.csv", "--table"),
+    ("-p a.svg -t - -dp a.svg", "--picture"),
+    ("--mesh a.ply --merge -m b.ply", "--mesh"),
+    ("--table - --box junk --box 1,0,0,1,0,0", "--box"),
+    ("--table - --box=1,0,0,1,0,0 --box 1,0,0,1,0,0", "--box"),
+    ("-p - --view se --view se", "--view"),
+    ("--view=up -p a.svg --view nw", "--view"),
+  )
+  with_tool(() => expect_refused("lone {options}", 2, "{name} was given twice (see --help)"))
+}
+
+test "repeating --merge or --diagonals is harmless" with scenarios {
+  with_tool(() => {
+    expect run_command("nook --merge -m - --merge") == run_command("nook -m - --merge")
+    expect run_command("nook -dd -p - --diagonals") == run_command("nook -p - -d")
+  })
+}

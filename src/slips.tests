@@ -60,6 +60,11 @@ pub fn draw(seed: u64, names: [Text]) -> Slip {
     if rng.below(2) == 0 { slip.outputs.push((kind, pick(edit rng, names))) }
   }
 
+  // One more output, which may repeat an option.
+  if rng.below(4) == 0 {
+    slip.outputs.push((Kind.all[rng.below(3)], pick(edit rng, names)))
+  }
+
   slip
 }
 
