@@ -39,7 +39,7 @@ None.
 - `--box` chooses which voxels get faces, and those outside it are still their neighbors. So its table is just the whole table's rows for those voxels. Taking the outside for air would put walls between solid voxels and make shadows jump between chunks, against rules 3 and 5.
 - A box's picture has the nearest of its own faces that look at the camera, even those that the rest of the level would hide. Where the box cuts through solid voxels it's open, and shows the faces behind the cut or the background. If no face looks at the camera, the picture is empty.
 - `--merge` joins only the box's own rows, so a rectangle never leaves the box.
-- Leading zeros count toward the nine digits of a box's number, so `0000000001` is a wrong option. If `--box` is given twice, only the last is read, as with `--view`.
+- Leading zeros count toward the nine digits of a box's number, so `0000000001` is a wrong option.
 - The whole level is read whatever the box, so its colors count and its mistakes are refused wherever they stand. A huge box costs no more than one that just holds the level.
 - A level's mistakes, such as having no rows, are reported before anything about the outputs' files.
 - A run is refused before it writes anything if an output is the level, or two outputs are one file. That goes for any link to it, even before it exists, and for `-` when standard output leads there, unless that is a terminal or another device. Only one output can be `-`.

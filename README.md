@@ -9,6 +9,8 @@ Bakes soft corner shadow (ambient occlusion) into a voxel level. It writes a col
 
 Give any of `--mesh`, `--picture` and `--table`, with `-` to print one of them. `--merge` makes the mesh smaller. `--diagonals` draws each face's split: pink where the other split would change the shadow, and faint white where it wouldn't. On a face of nearly the same color, the pink is paler and the white is gray. `--view` is the corner that the camera is above: `se` (the default), `sw`, `nw` or `ne`. Those two affect only the picture.
 
+Giving `--table`, `--picture`, `--mesh`, `--box` or `--view` twice is a wrong option, even with the same value. Repeating `--merge` or `--diagonals` is harmless.
+
 It exits with 1 for a mistake in the level, 2 for a wrong option, a refused file or a level that can't be read, and 3 for an output that can't be written. A run that exits with 1 or 2 changes no file.
 
 ## What an output may replace

@@ -258,7 +258,7 @@ fn main() -> u8 {
   // A refused run changes no file.
   claim if result == 1 or result == 2 { io.save_or_print never called }
 
-  options = cli.read<Options>("aobake") catch e { return cli.report(e) }
+  options = cli.read<Options>("aobake", reject_repeats: true) catch e { return cli.report(e) }
   run(options) catch failure {
     return match failure {
       :bad_level(message) => report(1, message)
