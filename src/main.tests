@@ -796,3 +796,24 @@ test "repeating --merge or --diagonals is harmless" with scenarios {
     expect run_command("nook -dd -p - --diagonals") == run_command("nook -p - -d")
   })
 }
+
+// The name that o.ply has until its save is finished.
+const unfinished = ".o.ply.854bec7e12448727.saving~"
+
+test "a save doesn't delete the level, or a table from the same run" with scenarios {
+  (arguments, culprit) = each(
+    (unfinished, "the level"),
+    ("link", "the level"),
+    ("lone --table {unfinished}", "--table"),
+    ("lone --picture link", "--picture"),
+  )
+  with_tool(() => {
+    write_file(unfinished, if culprit == "the level" { "##\n" } else { "" })
+    make_link(unfinished, "link")
+    expect_refused(
+      "{arguments} --mesh o.ply",
+      2,
+      "{culprit} can't be a .saving~ file, since a save may delete that",
+    )
+  })
+}
