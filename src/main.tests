@@ -1,7 +1,7 @@
 // These tests run the real main on a simulated machine.
 import server/scenarios {
   CommandResult, check_all_or_nothing, check_concurrent, main_host, read_file, run_command,
-  write_file,
+  remove_file, set_disk_fault, start_command, write_file,
 }
 import ./known_meshes
 import ./mesh_model
@@ -583,7 +583,12 @@ test "a box whose faces all look away has an empty picture" with scenarios {
   })
 }
 
-fn all_files() -> Map<Text, List<u8>> { main_host().edit_disk(disk => copy disk.files) }
+// The fake disk keeps a removed file under a key with a NUL, until a power cut can't bring it back.
+fn all_files() -> Map<Text, List<u8>> {
+  var files = main_host().edit_disk(disk => copy disk.files)
+  files.retain((name, _) => not name.has(0))
+  files
+}
 
 // A refused run prints only its message, leaves every file as it was, and makes no new one.
 fn expect_refused(arguments: Str, exit_code: u8, message: Str) {
@@ -669,7 +674,12 @@ fn expect_no_loss(slip: Slip) {
   outcome = run_command(slip.arguments())
   after = all_files()
   for name, was in before {
-    if was.size > 0 and after.get(name) is some(now) and now != was {
+    now = after.get(name) else {
+      expect name.ends_with(".saving~")
+      continue
+    }
+
+    if was.size > 0 and now != was {
       expect kind_of(was) is not none and kind_of(was) == kind_of(now)
     }
   }
@@ -815,5 +825,44 @@ test "a save doesn't delete the level, or a table from the same run" with scenar
       2,
       "{culprit} can't be a .saving~ file, since a save may delete that",
     )
+  })
+}
+
+// Kills a run while it saves this output, and returns the name of the file that it leaves.
+fn interrupt_save(output: Str) -> Text {
+  before = all_files()
+  set_disk_fault(:slow(10s))
+  _ = start_command("lone --mesh {output}")
+  scenarios.wait(1s)
+  scenarios.kill()
+  set_disk_fault(:ok)
+  [stray] = all_files().keys().filter(name => not before.has(name)) else panic("one stray file")
+  stray
+}
+
+// The name comes from a real save, so this holds even if saves come to be named another way.
+test "no work is lost under the name that a save uses" with scenarios {
+  saved = each("out", "a".repeat(250))
+  saver = each(Kind.all)
+  victim: Kind? = each(none, :csv, :svg, :ply)  // None is the level.
+  link_count = each(0..3)
+  with_tool(() => {
+    var name = interrupt_save(saved), slip = Slip { level: "level", outputs: [(saver, saved)] }
+    remove_file(name)
+    if victim is none { slip.files[name] = "##\n" } else { slip.files["level"] = "##\n" }
+    for index in 0..link_count {
+      slip.links["link{index}"] = replace(edit name, "link{index}")
+    }
+
+    if victim is some(kind) { slip.outputs.push((kind, name)) } else { slip.level = name }
+    expect_no_loss(slip)
+  })
+}
+
+test "the next save removes what an interrupted one left" with scenarios {
+  with_tool(() => {
+    expect interrupt_save("o.ply") == unfinished
+    expect run_command("lone --mesh o.ply") == CommandResult {}
+    expect read_file(unfinished) is none
   })
 }
