@@ -17,6 +17,7 @@ None.
 11. A box that holds the whole level gives every output exactly as it is without one.
 12. A file that isn't empty is only ever replaced by the kind of output that it starts as.
 13. A run that exits with 1 or 2 changes no file.
+14. If a run exits with 0, every output that I named was written, and my level is as it was.
 
 ## Other rules
 - Every face with air in front of it is visible, on all six sides and in sealed rooms too. The picture has those that its own camera sees.
@@ -43,7 +44,8 @@ None.
 - The whole level is read whatever the box, so its colors count and its mistakes are refused wherever they stand. A huge box costs no more than one that just holds the level.
 - A level's mistakes, such as having no rows, are reported before anything about the outputs' files.
 - A run is refused before it writes anything if an output is the level, or two outputs are one file. That goes for any link to it, even before it exists, and for `-` when standard output leads there, unless that is a terminal or another device. Only one output can be `-`.
-- What an output would replace is checked after those clashes, and in the order of saving. Only the file's first bytes are read, and an empty file needn't be readable.
+- A `.saving~` name is refused after those clashes. A link counts by the name that it finally leads to, and so do `-` and `/dev/stdin` when they're redirected. A folder's name doesn't count.
+- What an output would replace is checked last, and in the order of saving. Only the file's first bytes are read, and an empty file needn't be readable.
 - Nothing is replaced by writing to a descriptor such as `/dev/stderr` or `/dev/fd/3`, or through a link to the file that standard output or standard error goes to, so what those hold isn't checked. A file that's named directly is checked, even if standard output goes there too.
 - Each output is replaced whole, the table first, then the picture, and the mesh last. So if one can't be written, those before it are already new, and those after it are left alone. But if a path can't be checked for a clash, as with a link that loops, none is written.
 - A run that's interrupted while it saves can leave a hidden `.saving~` file beside the output. The next save of that output removes it.

@@ -23,6 +23,8 @@ Any other file, even through a link, refuses the run with 2 before anything is w
 
 **A file of your own that starts in one of those ways is still replaced,** such as an SVG that you drew or a mesh from another tool.
 
+A level or an output is also refused if its name ends in `.saving~`, or if it's a symbolic link that leads to such a name. A save uses those names for its unfinished file, and deletes one that an interrupted run left.
+
 ## The level
     // A floor, and two brick walls that meet.
     b = #e0906c
@@ -102,7 +104,7 @@ Proved, for every level that fits in memory:
 
 Only tested:
 - The direction that each side faces and the corner offsets above, which the proofs take as given. So it's only tested that faces and triangles go counterclockwise as seen from the air.
-- Reading the options, the exit codes of failures, and the place and wording of a mistake.
+- Reading the options, refusing a repeated one, the exit codes of failures, and the place and wording of a mistake.
 - That each output reaches its own file or standard output. Generated levels of up to 12 voxels each way go through the command as text, and the whole table is compared with a plain model's.
 - Drawing the SVG: where faces land, their shading and their diagonals. The command's picture is compared, pixel by pixel, with what a depth buffer draws from the model's table. That's done from all four views, on generated levels of up to 7 voxels each way that choose colors, and on one larger level.
 - Which rectangles `--merge` chooses, and that the mesh's file has its header and every quad, in order and rightly numbered. The file is compared with a plain model's, on generated levels of up to 8 voxels each way. It's also read back as a renderer would, at four points of every face, merged and not.
@@ -110,5 +112,6 @@ Only tested:
 - That each diagonal differs visibly from the face under it, whatever the level's colors.
 - That tops are brighter than south and north walls, and those than east and west ones, and that no two uncolored characters have the same color. Some are too close to tell apart, such as `%` and `~`.
 - Recognizing that two outputs are one file, or that standard output is the level, and that a crash leaves each output old or new.
+- Refusing a `.saving~` name, and that a run which exits with 0 leaves the level as it was and each output in its file. All the files are compared before and after generated slips, in folders of levels, old outputs and links.
 
 There's no limit on size but memory. Hills of 256 × 64 × 256 voxels take 0.1 s and 30 MB. A checkerboard of 256 each way, with 50 million faces, takes 8 s and 1.7 GB. With `--mesh --merge`, the hills take 0.2 s and 35 MB, and the checkerboard 27 s and 4.4 GB. A box still reads the whole level, but bakes only its own part, so one chunk of the hills takes 0.03 s.

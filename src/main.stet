@@ -118,6 +118,36 @@ fn refuse_sharing(both_options: Str, earlier: cli.FileOrDash?, later: cli.FileOr
   }
 }
 
+// A save first writes to a name with this ending, and deletes a file that it finds there.
+const saving_suffix = ".saving~"
+
+fn refuse_saving_names(options: Options) {
+  refuse_saving_name("the level", options.level_file.path())
+  if options.table_file is some(csv) { refuse_saving_name("--table", csv.path()) }
+  if options.picture_file is some(svg) { refuse_saving_name("--picture", svg.path()) }
+  if options.mesh_file is some(ply) { refuse_saving_name("--mesh", ply.path()) }
+}
+
+fn refuse_saving_name(subject: Str, place: Path?) {
+  path: Path = place else "/dev/stdout"
+  end = destination(path) catch e { fail Failure.write_failed(e.unquoted()) }
+  if path.display().ends_with(saving_suffix) or end.ends_with(saving_suffix) {
+    fail Failure.clash("{subject} can't be a {saving_suffix} file, since a save may delete that")
+  }
+}
+
+// Where a path's links lead, even if nothing is there yet. It's empty for a pipe with no name, and
+// for a path to nowhere that a save would refuse.
+fn destination(path: Path) -> Text {
+  if io.stat(path) is none {
+    file_details.resolve_link(path).display() catch io.Error { reason: :denied | :not_folder, .. } {
+      ""
+    }
+  } else {
+    io.real_path(path) catch io.Error { reason: :missing, .. } { "" }
+  }
+}
+
 fn refuse_other_files(options: Options) {
   if options.table_file?.file() is some(csv) { refuse_other_file(:csv, csv) }
   if options.picture_file?.file() is some(svg) { refuse_other_file(:svg, svg) }
@@ -205,6 +235,7 @@ fn run(options: Options) {
 
   grid = read_level(options.level_file)
   refuse_clashes(options)
+  refuse_saving_names(options)
   refuse_other_files(options)
   faces = bake.faces(grid, options.box else region.everywhere)
   if options.table_file is some(csv) {

@@ -238,6 +238,8 @@ test "an output that can't be written is reported" with scenarios {
       == refusal(3, "the picture wasn't written: gone/out.svg: no such file or folder")
     expect run_command("lone -t gone/out.csv")
       == refusal(3, "the table wasn't written: gone/out.csv: no such file or folder")
+    expect run_command("lone -t nook/out.csv")
+      == refusal(3, "the table wasn't written: nook/out.csv: it isn't a folder")
   })
 }
 
@@ -864,5 +866,19 @@ test "the next save removes what an interrupted one left" with scenarios {
     expect interrupt_save("o.ply") == unfinished
     expect run_command("lone --mesh o.ply") == CommandResult {}
     expect read_file(unfinished) is none
+  })
+}
+
+test "any name that ends in .saving~ is refused, but not one that only has it inside"
+    with scenarios {
+  with_tool(() => {
+    write_file("dir.saving~/a.saving~.txt", ".#\n")
+    make_link("lone", "lone.saving~")
+    why = "can't be a .saving~ file, since a save may delete that"
+    expect_refused("lone.saving~ -t -", 2, "the level {why}")
+    expect_refused("lone -t nook -m new.saving~", 2, "--mesh {why}")
+    expect_refused("lone -t lone.saving~", 2, "--table would overwrite the level")
+    expect run_command("dir.saving~/a.saving~.txt -t dir.saving~/saving~") == CommandResult {}
+    expect read_file("dir.saving~/saving~") == lone_table
   })
 }

@@ -118,6 +118,25 @@ false | expect_exit 1 /dev/stdin --mesh kept.ply
 grep -qx 'aobake: /dev/stdin: the level has no rows' err
 cmp kept.ply nook.ply
 
+# A save deletes this file, so neither a link nor a stream may make it the level or an output.
+stray=.o.ply.854bec7e12448727.saving~
+ln -s $stray to_stray
+expect_exit 2 nook.txt --table to_stray --mesh o.ply
+[ ! -e $stray ]
+code=0
+"$PROGRAM" nook.txt --table - --mesh o.ply > $stray 2> err || code=$?
+[ "$code" = 2 ]
+grep -qF .saving~ err
+cp nook.txt $stray
+for name in $stray to_stray /dev/stdin; do
+  expect_exit 2 $name --mesh o.ply < $stray
+  grep -qF .saving~ err
+done
+cmp $stray nook.txt
+[ ! -e o.ply ]
+expect_exit 0 nook.txt --mesh o.ply
+[ ! -e $stray ]
+
 expect_exit 2 missing --table -
 grep -q 'no such file or folder' err
 
