@@ -4,23 +4,13 @@ import server/scenarios {
   remove_file, set_disk_fault, start_command, write_file,
 }
 import ./known_meshes
+import ./known_tables
 import ./mesh_model
 import ./model
 import ./pixels
 import ./slips { Kind, Slip, kind_of, old_picture, old_table }
 import ./surface
 import ./svg_reader { attribute, floats }
-
-const lone_table = """
-  x,y,z,side,material,ao0,ao1,ao2,ao3,split
-  1,0,0,east,#,0,0,0,0,0
-  1,0,0,west,#,0,0,0,0,0
-  1,0,0,top,#,0,0,0,0,0
-  1,0,0,bottom,#,0,0,0,0,0
-  1,0,0,south,#,0,0,0,0,0
-  1,0,0,north,#,0,0,0,0,0
-
-  """
 
 fn with_tool(scene: fn()) {
   scenarios.run(
@@ -38,8 +28,8 @@ fn refusal(exit_code: u8, message: Str) -> CommandResult {
 test "the table is saved or printed" with scenarios {
   with_tool(() => {
     expect run_command("lone --table out.csv") == CommandResult {}
-    expect read_file("out.csv") == lone_table
-    expect run_command("lone -t -") == CommandResult { stdout: lone_table }
+    expect read_file("out.csv") == known_tables.lone
+    expect run_command("lone -t -") == CommandResult { stdout: known_tables.lone }
     expect run_command("nook -t -").stdout.contains("\n1,0,1,top,#,1,0,1,3,0\n")
   })
 }
@@ -78,7 +68,7 @@ test "a level whose line endings change partway is baked whole, or refused" (see
 test "a level of air has a table with no rows" with scenarios {
   with_tool(() => {
     write_file("air", each(".", "..\n"))
-    expect run_command("air -t -") == CommandResult { stdout: "{lone_table.lines()[0]}\n" }
+    expect run_command("air -t -") == CommandResult { stdout: "{known_tables.lone.lines()[0]}\n" }
   })
 }
 
@@ -165,7 +155,7 @@ test "the outputs clash exactly when they're one file" with scenarios {
       expect outcome.exit_code == 3
     } else {
       expect outcome == CommandResult {}
-      expect read_file(table_file) == lone_table
+      expect read_file(table_file) == known_tables.lone
       expect read_file(picture_file) == run_command("lone -p -").stdout
     }
   })
@@ -260,7 +250,7 @@ test "whatever fails, the picture is the old one or the new one" with scenarios 
 test "the table is written first, and the picture only after it" with scenarios {
   with_tool(() => {
     expect run_command("lone -t out.csv -p gone/out.svg").exit_code == 3
-    expect read_file("out.csv") == lone_table
+    expect read_file("out.csv") == known_tables.lone
     expect run_command("lone -t gone/out.csv -p out.svg").exit_code == 3
     expect read_file("out.svg") is none
   })
@@ -320,7 +310,7 @@ test "the mesh is written last" with scenarios {
     expect read_file("out.ply") is none
     expect run_command("lone -m gone/out.ply -t out.csv -p out.svg")
       == refusal(3, "the mesh wasn't written: gone/out.ply: no such file or folder")
-    expect read_file("out.csv") == lone_table
+    expect read_file("out.csv") == known_tables.lone
     expect read_file("out.svg") == run_command("lone -p -").stdout
   })
 }
@@ -385,71 +375,26 @@ test "merged or not, a renderer finds each face once, with the same color and sh
 }
 
 test "a box may be a single voxel, which keeps its place" with scenarios {
-  expected = """
-    x,y,z,side,material,ao0,ao1,ao2,ao3,split
-    3,0,0,east,b,0,0,0,0,0
-    3,0,0,west,b,0,0,0,0,0
-    3,0,0,top,b,0,0,0,0,0
-    3,0,0,bottom,b,0,0,0,0,0
-    3,0,0,south,b,0,0,0,0,0
-    3,0,0,north,b,0,0,0,0,0
-
-    """
   with_tool(() => {
     write_file("level", "a..b..c\n")
-    expect run_command("level --table - --box 3,0,0,3,0,0") == CommandResult { stdout: expected }
+    expect run_command("level --table - --box 3,0,0,3,0,0")
+      == CommandResult { stdout: known_tables.boxed_brick }
   })
 }
 
 test "a box picks its layers, and may reach past the level" with scenarios {
-  expected = """
-    x,y,z,side,material,ao0,ao1,ao2,ao3,split
-    0,3,0,west,#,0,0,0,0,0
-    0,3,0,bottom,#,0,0,0,0,0
-    0,3,0,south,#,0,0,0,0,0
-    0,3,0,north,#,0,0,0,0,0
-    1,3,0,east,#,0,0,0,0,0
-    1,3,0,top,#,1,0,0,1,0
-    1,3,0,bottom,#,0,0,0,0,0
-    1,3,0,south,#,0,0,0,0,0
-    1,3,0,north,#,0,0,0,0,0
-    0,4,0,east,b,1,1,0,0,0
-    0,4,0,west,b,0,0,0,0,0
-    0,4,0,top,b,0,0,0,0,0
-    0,4,0,south,b,0,0,0,0,0
-    0,4,0,north,b,0,0,0,0,0
-
-    """
   with_tool(() => {
     write_file("level", "###\n\n.\n\n.\n\n##\n\nb\n\n.\n\n.\n\n#\n")
     expect run_command("level --box 0,3,0,015,04,15 -t - --picture box.svg --view nw")
-      == CommandResult { stdout: expected }
+      == CommandResult { stdout: known_tables.boxed_layers }
   })
 }
 
 test "a huge box gives the whole table" with scenarios {
-  expected = """
-    x,y,z,side,material,ao0,ao1,ao2,ao3,split
-    0,0,0,west,#,0,0,0,0,0
-    0,0,0,bottom,#,0,0,0,0,0
-    0,0,0,south,#,0,0,0,0,0
-    0,0,0,north,#,0,0,0,0,0
-    1,0,0,east,#,0,0,0,0,0
-    1,0,0,top,#,1,0,0,1,0
-    1,0,0,bottom,#,0,0,0,0,0
-    1,0,0,south,#,0,0,0,0,0
-    1,0,0,north,#,0,0,0,0,0
-    0,1,0,east,#,1,1,0,0,0
-    0,1,0,west,#,0,0,0,0,0
-    0,1,0,top,#,0,0,0,0,0
-    0,1,0,south,#,0,0,0,0,0
-    0,1,0,north,#,0,0,0,0,0
-
-    """
   with_tool(() => {
     write_file("level", "##\n\n#\n")
     expect run_command("level --table - --box 0,0,0,999999999,999999999,999999999")
-      == CommandResult { stdout: expected }
+      == CommandResult { stdout: known_tables.step }
   })
 }
 
@@ -600,25 +545,11 @@ fn expect_refused(arguments: Str, exit_code: u8, message: Str) {
 }
 
 test "forgetting the mesh's name doesn't replace another level" with scenarios {
-  expected = """
-    x,y,z,side,material,ao0,ao1,ao2,ao3,split
-    0,0,0,west,#,0,0,0,0,0
-    0,0,0,top,#,0,0,0,0,0
-    0,0,0,bottom,#,0,0,0,0,0
-    0,0,0,south,#,0,0,0,0,0
-    0,0,0,north,#,0,0,0,0,0
-    1,0,0,east,b,0,0,0,0,0
-    1,0,0,top,b,0,0,0,0,0
-    1,0,0,bottom,b,0,0,0,0,0
-    1,0,0,south,b,0,0,0,0,0
-    1,0,0,north,b,0,0,0,0,0
-
-    """
   with_tool(() => {
     write_file("a.txt", "b = #e0906c\n#b\n")
     write_file("b.txt", "#\n")
     expect_refused("--mesh a.txt b.txt", 2, "--mesh would replace a.txt, which isn't a mesh")
-    expect run_command("a.txt --table -") == CommandResult { stdout: expected }
+    expect run_command("a.txt --table -") == CommandResult { stdout: known_tables.pair }
   })
 }
 
@@ -635,27 +566,13 @@ test "swapping the level and its table doesn't replace the level" with scenarios
 }
 
 test "an empty file is replaced, and so is a mesh with CR LF" with scenarios {
-  expected = """
-    x,y,z,side,material,ao0,ao1,ao2,ao3,split
-    0,0,0,east,#,0,0,0,0,0
-    0,0,0,west,#,0,0,0,0,0
-    0,0,0,bottom,#,0,0,0,0,0
-    0,0,0,south,#,0,0,0,0,0
-    0,0,0,north,#,0,0,0,0,0
-    0,1,0,east,b,0,0,0,0,0
-    0,1,0,west,b,0,0,0,0,0
-    0,1,0,top,b,0,0,0,0,0
-    0,1,0,south,b,0,0,0,0,0
-    0,1,0,north,b,0,0,0,0,0
-
-    """
   with_tool(() => {
     write_file("level.txt", "#\n\nb\n")
     write_file("old.ply", mesh_model.header(0, 0).replace("\n", "\r\n"))
     write_file("empty.svg", "")
     expect run_command("level.txt --mesh old.ply --picture empty.svg --table - --merge --merge")
-      == CommandResult { stdout: expected }
-    expect read_file("old.ply") == mesh_model.merged(expected, Map())
+      == CommandResult { stdout: known_tables.stack }
+    expect read_file("old.ply") == mesh_model.merged(known_tables.stack, Map())
     expect read_file("empty.svg") == run_command("level.txt -p -").stdout
   })
 }
@@ -879,6 +796,6 @@ test "any name that ends in .saving~ is refused, but not one that only has it in
     expect_refused("lone -t nook -m new.saving~", 2, "--mesh {why}")
     expect_refused("lone -t lone.saving~", 2, "--table would overwrite the level")
     expect run_command("dir.saving~/a.saving~.txt -t dir.saving~/saving~") == CommandResult {}
-    expect read_file("dir.saving~/saving~") == lone_table
+    expect read_file("dir.saving~/saving~") == known_tables.lone
   })
 }
