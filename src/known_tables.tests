@@ -95,3 +95,43 @@ pub const stack = """
   0,1,0,north,b,0,0,0,0,0
 
   """
+
+// The south-east corner of a floor, which a box picks out from under the voxels that shade it.
+pub const boxed_corner = """
+  x,y,z,side,material,ao0,ao1,ao2,ao3,split
+  1,0,1,top,#,3,3,3,3,0
+  1,0,1,bottom,#,0,0,0,0,0
+  2,0,1,east,#,0,0,0,0,0
+  2,0,1,bottom,#,0,0,0,0,0
+  1,0,2,bottom,#,0,0,0,0,0
+  1,0,2,south,#,0,0,0,0,0
+  2,0,2,east,#,0,0,0,0,0
+  2,0,2,top,#,1,0,1,3,0
+  2,0,2,bottom,#,0,0,0,0,0
+  2,0,2,south,#,0,0,0,0,0
+
+  """
+
+// Three voxels whose characters also mean something in a CSV or in a color's line.
+pub const odd_characters = """
+  x,y,z,side,material,ao0,ao1,ao2,ao3,split
+  0,0,0,east,",",1,0,0,1,0
+  0,0,0,west,",",0,0,0,0,0
+  0,0,0,top,",",0,0,0,0,0
+  0,0,0,bottom,",",0,0,0,0,0
+  0,0,0,south,",",0,1,1,0,0
+  0,0,0,north,",",0,0,0,0,0
+  1,0,1,east,\"\"\"\",0,0,0,0,0
+  1,0,1,west,\"\"\"\",1,0,0,1,0
+  1,0,1,top,\"\"\"\",0,0,0,0,0
+  1,0,1,bottom,\"\"\"\",0,0,0,0,0
+  1,0,1,south,\"\"\"\",0,0,0,0,0
+  1,0,1,north,\"\"\"\",0,1,1,0,0
+  0,2,1,east,=,0,0,0,0,0
+  0,2,1,west,=,0,0,0,0,0
+  0,2,1,top,=,0,0,0,0,0
+  0,2,1,bottom,=,0,0,0,0,0
+  0,2,1,south,=,0,0,0,0,0
+  0,2,1,north,=,0,0,0,0,0
+
+  """

@@ -4,6 +4,7 @@ import server/scenarios {
   remove_file, set_disk_fault, start_command, write_file,
 }
 import ./known_meshes
+import ./known_pictures
 import ./known_tables
 import ./mesh_model
 import ./model
@@ -797,5 +798,80 @@ test "any name that ends in .saving~ is refused, but not one that only has it in
     expect_refused("lone -t lone.saving~", 2, "--table would overwrite the level")
     expect run_command("dir.saving~/a.saving~.txt -t dir.saving~/saving~") == CommandResult {}
     expect read_file("dir.saving~/saving~") == known_tables.lone
+  })
+}
+
+test "a box's table has the shadows of the voxels outside it" with scenarios {
+  with_tool(() => {
+    write_file("level", "###\n###\n###\n\n##.\n#.#\n.#.\n")
+    expect run_command("level --table - --box 1,0,1,2,0,2")
+      == CommandResult { stdout: known_tables.boxed_corner }
+  })
+}
+
+test "a level may have odd characters, CR LF, and a comment inside a layer" with scenarios {
+  text =
+    "// Odd characters.\r\n\r\n,  \r\n// This ends no layer.\r\n.\"\r\n\r\n\r\n.\r\n\r\n.\r\n=\r\n"
+  with_tool(() => {
+    write_file("level", text)
+    expect run_command("level -t -") == CommandResult { stdout: known_tables.odd_characters }
+  })
+}
+
+test "a picture's text is the same from one release to the next" with scenarios {
+  (text, options, expected) = each(
+    ("b = #e0906c\n##\n#b\n\n#\n", "--diagonals --box 1,0,1,1,0,1", known_pictures.boxed_brick),
+    ("b = #e0906c\n#b\n", "--view nw", known_pictures.pair_from_nw),
+  )
+  with_tool(() => {
+    write_file("level", text)
+    expect run_command("level --picture - {options}") == CommandResult { stdout: expected }
+  })
+}
+
+test "each check takes the outputs in the order of saving, however they were given" with scenarios {
+  (options, message) = each(
+    ("--mesh lone --picture out --table ./out", "--picture and --table can't go to the same place"),
+    ("-m lone -p lone -t lone", "--table would overwrite the level"),
+    ("-m out -p lone -t out", "--picture would overwrite the level"),
+    (
+      "-m a.saving~ -p b.saving~",
+      "--picture can't be a .saving~ file, since a save may delete that",
+    ),
+    (
+      "--mesh nook --picture old.csv --table -",
+      "--picture would replace old.csv, which isn't a picture",
+    ),
+  )
+  with_tool(() => {
+    write_file("old.csv", old_table)
+    expect_refused("lone {options}", 2, message)
+  })
+}
+
+test "a mistake in the level is reported before a clash" with scenarios {
+  with_tool(() => {
+    write_file("bad", "##\nb=#c9694a\n")
+    expect_refused("bad --table bad", 1, "bad:2:1: a color is written as in b = #c9694a")
+  })
+}
+
+test "a table that was printed stays printed when the picture can't be written" with scenarios {
+  with_tool(() => {
+    before = all_files()
+    expect run_command("lone --mesh out.ply --picture gone/out.svg --table -") == CommandResult {
+      ..refusal(3, "the picture wasn't written: gone/out.svg: no such file or folder"),
+      stdout: known_tables.lone,
+    }
+
+    expect all_files() == before
+  })
+}
+
+test "if a path can't be checked for a clash, nothing is written" with scenarios {
+  with_tool(() => {
+    make_link("loop", "loop")
+    expect_refused("lone -t new -p nook/new", 3, "nook/new: it isn't a folder")
+    expect_refused("lone -t - -p loop", 3, "loop: the path or the operation is invalid")
   })
 }
