@@ -1,3 +1,5 @@
+part main_rules
+
 import cli
 import file_details
 import io
@@ -8,7 +10,7 @@ import ./face_table
 import ./level { Level }
 import ./merge
 import ./mesh
-import ./output { Output, start_size }
+import ./output { OutputKind, Output, start_size }
 import ./picture { Style }
 import ./quad
 import ./region { Region }
@@ -51,6 +53,15 @@ Options is cli.Cli {
   view as "--view"
 }
 
+// The outputs that were asked for, in the order of saving.
+fn Options.outputs(self) -> List<Output> {
+  var outputs = List<Output>()
+  if @table_file is some(place) { outputs.push(Output { kind: :csv, place }) }
+  if @picture_file is some(place) { outputs.push(Output { kind: :svg, place }) }
+  if @mesh_file is some(place) { outputs.push(Output { kind: :ply, place }) }
+  outputs
+}
+
 // Each case holds the message for the user.
 type Failure = bad_level(Text) | read_failed(Text) | clash(Text) | write_failed(Text)
 
@@ -91,41 +102,28 @@ fn gets_standard_output(path: Path) -> Bool {
   file.is_same_file(output) and file.kind is not :char_device
 }
 
-fn refuse_clashes(options: Options) {
-  source = options.level_file.path()
-  if options.table_file is some(csv) { refuse_level("--table", csv, source) }
-  if options.picture_file is some(svg) {
-    refuse_level("--picture", svg, source)
-    refuse_sharing("--picture and --table", options.table_file, svg)
-  }
+fn refuse_clashes(source: Path, outputs: [Output]) {
+  for index, later in outputs {
+    if is_same_place(later.place.path(), source) {
+      fail Failure.clash("{later.kind.option} would overwrite the level")
+    }
 
-  if options.mesh_file is some(ply) {
-    refuse_level("--mesh", ply, source)
-    refuse_sharing("--mesh and --table", options.table_file, ply)
-    refuse_sharing("--mesh and --picture", options.picture_file, ply)
-  }
-}
-
-fn refuse_level(option: Str, output: cli.FileOrDash, source: Path) {
-  if is_same_place(output.path(), source) {
-    fail Failure.clash("{option} would overwrite the level")
-  }
-}
-
-fn refuse_sharing(both_options: Str, earlier: cli.FileOrDash?, later: cli.FileOrDash) {
-  if earlier is some(output) and is_same_place(output.path(), later.path()) {
-    fail Failure.clash("{both_options} can't go to the same place")
+    for earlier in outputs[..index] {
+      if is_same_place(earlier.place.path(), later.place.path()) {
+        fail Failure.clash(
+          "{later.kind.option} and {earlier.kind.option} can't go to the same place"
+        )
+      }
+    }
   }
 }
 
 // A save first writes to a name with this ending, and deletes a file that it finds there.
 const saving_suffix = ".saving~"
 
-fn refuse_saving_names(options: Options) {
-  refuse_saving_name("the level", options.level_file.path())
-  if options.table_file is some(csv) { refuse_saving_name("--table", csv.path()) }
-  if options.picture_file is some(svg) { refuse_saving_name("--picture", svg.path()) }
-  if options.mesh_file is some(ply) { refuse_saving_name("--mesh", ply.path()) }
+fn refuse_saving_names(source: Path, outputs: [Output]) {
+  refuse_saving_name("the level", source)
+  for Output { kind, place } in outputs { refuse_saving_name(kind.option, place.path()) }
 }
 
 fn refuse_saving_name(subject: Str, place: Path?) {
@@ -148,19 +146,16 @@ fn destination(path: Path) -> Text {
   }
 }
 
-fn refuse_other_files(options: Options) {
-  if options.table_file?.file() is some(csv) { refuse_other_file(:csv, csv) }
-  if options.picture_file?.file() is some(svg) { refuse_other_file(:svg, svg) }
-  if options.mesh_file?.file() is some(ply) { refuse_other_file(:ply, ply) }
-}
+fn refuse_other_files(outputs: [Output]) {
+  for Output { kind, place } in outputs {
+    file = place.file() else continue
+    start = start_of_replaced(file.path()) catch e {
+      fail Failure.write_failed("{kind.option} can't read what it would replace: {e.unquoted()}")
+    }
 
-fn refuse_other_file(kind: Output, file: cli.File) {
-  start = start_of_replaced(file.path()) catch e {
-    fail Failure.write_failed("{kind.option} can't read what it would replace: {e.unquoted()}")
-  }
-
-  if not kind.may_replace(start) {
-    fail Failure.clash("{kind.option} would replace {file.text()}, which isn't a {kind.noun}")
+    if not kind.may_replace(start) {
+      fail Failure.clash("{kind.option} would replace {file.text()}, which isn't a {kind.noun}")
+    }
   }
 }
 
@@ -182,103 +177,50 @@ fn is_stream(path: Path) -> Bool {
 }
 
 fn run(options: Options) {
-  // Each writer is called once if it's asked for, with the level's own faces and the user's
-  // options.
+  // Each writer gets the level's own faces and colors, and the user's options.
   claim before face_table.write(faces, _) { are_baked_from(faces, options) }
-  claim before picture.write(faces, style, _) {
-    are_baked_from(faces, options)
-      and style.view == options.view
-      and style.shows_diagonals == options.diagonals
-      and any level.parse(_) returned grid { identical(style.palette, grid.palette) }
-  }
+  claim before picture.write(faces, style, _) { is_picture_for(faces, style, options) }
+  claim before mesh.write(quads, palette, _) { is_mesh_for(quads, palette, options) }
 
-  claim before mesh.write(quads, palette, _) {
-    (if options.merge {
-      any merge.rectangles(faces) returned merged {
-        merged == quads and are_baked_from(faces, options)
-      }
-    } else {
-      any quad.one_each(faces) returned plain { plain == quads and are_baked_from(faces, options) }
-    }) and any level.parse(_) returned grid { identical(palette, grid.palette) }
-  }
-
-  claim if succeeds {
-    face_table.write.calls.size == (if options.table_file is none { 0 } else { 1 })
-      and picture.write.calls.size == (if options.picture_file is none { 0 } else { 1 })
-      and mesh.write.calls.size == (if options.mesh_file is none { 0 } else { 1 })
-  }
-
+  // A run that succeeds has written just the outputs that were asked for, and no save has failed.
+  claim if succeeds { was_each_written_once(options) }
   claim if succeeds { io.save_or_print never failed }
-  claim before io.save_or_print(_, _) {
-    if options.table_file is some(csv) and options.picture_file is some(svg) {
-      is_same_place(csv.path(), svg.path()) returned false
-    }
-  }
 
-  claim before io.save_or_print(_, _) {
-    if options.table_file is some(csv) and options.mesh_file is some(ply) {
-      is_same_place(csv.path(), ply.path()) returned false
-    }
-  }
-
-  claim before io.save_or_print(_, _) {
-    if options.picture_file is some(svg) and options.mesh_file is some(ply) {
-      is_same_place(svg.path(), ply.path()) returned false
-    }
-  }
-
-  claim before io.save_or_print(_, _) {
-    was_cleared(:csv, options.table_file)
-      and was_cleared(:svg, options.picture_file)
-      and was_cleared(:ply, options.mesh_file)
-  }
+  // Nothing is saved until every output is known to spare the others, and the user's own files.
+  claim before io.save_or_print(_, _) { were_found_apart(options) and were_cleared(options) }
 
   grid = read_level(options.level_file)
-  refuse_clashes(options)
-  refuse_saving_names(options)
-  refuse_other_files(options)
+  outputs = options.outputs()
+  refuse_clashes(options.level_file.path(), outputs)
+  refuse_saving_names(options.level_file.path(), outputs)
+  refuse_other_files(outputs)
+
   faces = bake.faces(grid, options.box else region.everywhere)
-  if options.table_file is some(csv) {
-    io.save_or_print(csv.path(), add => face_table.write(faces, add)) catch e {
-      fail Failure.write_failed("the table wasn't written: {e.unquoted()}")
+  style = Style { view: options.view, palette: grid.palette, shows_diagonals: options.diagonals }
+  for done, output in outputs {
+    invariant every kind: OutputKind {
+      times_written(kind) == outputs[..done].count(past => past.kind == kind)
     }
-  }
 
-  if options.picture_file is some(svg) {
-    style = Style { view: options.view, palette: grid.palette, shows_diagonals: options.diagonals }
-    io.save_or_print(svg.path(), add => picture.write(faces, style, add)) catch e {
-      fail Failure.write_failed("the picture wasn't written: {e.unquoted()}")
-    }
-  }
-
-  if options.mesh_file is some(ply) {
-    quads = if options.merge { merge.rectangles(faces) } else { quad.one_each(faces) }
-    io.save_or_print(ply.path(), add => mesh.write(quads, grid.palette, add)) catch e {
-      fail Failure.write_failed("the mesh wasn't written: {e.unquoted()}")
-    }
-  }
-}
-
-// Whether these faces are the bake of what was read from the level's file, in the box that was
-// asked for, or else everywhere.
-spec fn are_baked_from(faces: [Face], options: Options) -> Bool {
-  any io.read(from, _) returned bytes {
-    from == options.level_file.path() and any level.parse(text) returned grid {
-      text == bytes.utf8_lossy() and any bake.faces(source, box) returned baked {
-        identical(source, grid) and box == (options.box else region.everywhere) and baked == faces
+    match output.kind {
+      :csv => save(output, add => face_table.write(faces, add))
+      :svg => save(output, add => picture.write(faces, style, add))
+      :ply => {
+        quads = if options.merge { merge.rectangles(faces) } else { quad.one_each(faces) }
+        save(output, add => mesh.write(quads, grid.palette, add))
       }
     }
   }
 }
 
-// Whether this output, if it names a file, was found to replace nothing but its own kind.
-spec fn was_cleared(kind: Output, output: cli.FileOrDash?) -> Bool {
-  if output is some(named) and named.file() is some(file) {
-    any start_of_replaced(path) returned start { path == file.path() and kind.may_replace(start) }
+fn save(output: Output, fill: fn(fn([u8]) fails io.Error) fails io.Error) {
+  io.save_or_print(output.place.path(), fill) catch e {
+    fail Failure.write_failed("the {output.kind.noun} wasn't written: {e.unquoted()}")
   }
 }
 
 fn main() -> u8 {
+  // The run gets the options just as they were read.
   claim before run(given) {
     any cli.read<Options>(_, _, _, _, _) returned parsed { given == parsed }
   }
