@@ -69,7 +69,7 @@ spec fn were_found_apart(options: Options) -> Bool {
       if Int(first) < Int(second)
           and place_for(options, first) is some(one)
           and place_for(options, second) is some(other) {
-        is_same_place(one.path(), other.path()) returned false
+        file_paths.is_same_place(one.path(), other.path()) returned false
       }
     }
   }
@@ -79,7 +79,9 @@ spec fn were_found_apart(options: Options) -> Bool {
 spec fn were_cleared(options: Options) -> Bool {
   every kind: OutputKind {
     if place_for(options, kind) is some(place) and place.file() is some(file) {
-      any start_of_replaced(path) returned start { path == file.path() and kind.may_replace(start) }
+      any file_paths.start_of_replaced(path) returned start {
+        path == file.path() and kind.may_replace(start)
+      }
     }
   }
 }
