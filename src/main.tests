@@ -1,31 +1,17 @@
 // These tests run the real main on a simulated machine.
-import file_details
 import server/scenarios {
-  CommandResult, check_all_or_nothing, check_concurrent, main_host, read_file, run_command,
-  remove_file, set_disk_fault, start_command, write_file,
+  CommandResult, check_all_or_nothing, check_concurrent, read_file, run_command, write_file,
 }
+import ./command { all_files, expect_refused, refusal, with_tool }
 import ./known_meshes
 import ./known_pictures
 import ./known_tables
 import ./mesh_model
 import ./model
 import ./pixels
-import ./slips { Kind, Slip, kind_of, old_picture, old_table }
+import ./slips { old_picture, old_table }
 import ./surface
 import ./svg_reader { attribute, floats }
-
-fn with_tool(scene: fn()) {
-  scenarios.run(
-    main,
-    autostart: false,
-    files: [("lone", ".#\n"), ("nook", "##\n##\n\n##\n#.\n")],
-    scene,
-  )
-}
-
-fn refusal(exit_code: u8, message: Str) -> CommandResult {
-  CommandResult { exit_code, stderr: "aobake: {message}\n" }
-}
 
 test "the table is saved or printed" with scenarios {
   with_tool(() => {
@@ -95,71 +81,6 @@ test "a comment that ends with a lone CR doesn't swallow the rows after it" with
     expect run_command("mac -t out.csv")
       == refusal(1, "mac:1:11: a line has to end with LF or CR LF, and not CR alone")
     expect read_file("out.csv") == old_table
-  })
-}
-
-test "the level is never overwritten" with scenarios {
-  with_tool(() => {
-    expect run_command("lone -t {each("lone", "./lone")}")
-      == refusal(2, "--table would overwrite the level")
-    expect run_command("lone -p ./lone") == refusal(2, "--picture would overwrite the level")
-    expect run_command("lone --table - --mesh ./lone")
-      == refusal(2, "--mesh would overwrite the level")
-    expect read_file("lone") == ".#\n"
-  })
-}
-
-test "a refused picture leaves the table unwritten too" with scenarios {
-  with_tool(() => {
-    expect run_command("lone -t out.csv -p lone")
-      == refusal(2, "--picture would overwrite the level")
-    expect read_file("out.csv") is none
-  })
-}
-
-test "the picture never overwrites the table" with scenarios {
-  with_tool(() => {
-    expect run_command("lone {each("-t out -p out", "-t out -p ./out", "-t - -p -")}")
-      == refusal(2, "--picture and --table can't go to the same place")
-    expect read_file("out") is none
-  })
-}
-
-test "a table in a missing folder isn't called a clash with the picture" with scenarios {
-  with_tool(() => {
-    expect run_command("lone -t out/t.csv -p out")
-      == refusal(3, "the table wasn't written: out/t.csv: no such file or folder")
-  })
-}
-
-// Ways to name an output, each with the plain name of its file. Only dir/old exists.
-const output_names: List<(Text, Text)> = [
-  ("new", "new"),
-  ("./new", "new"),
-  ("dir/../new", "new"),
-  ("newer", "newer"),
-  ("new/below", "new/below"),
-  ("dir/new", "dir/new"),
-  ("dir//new", "dir/new"),
-  ("dir/old", "dir/old"),
-  ("./dir/old", "dir/old"),
-]
-
-test "the outputs clash exactly when they're one file" with scenarios {
-  (table_name, table_file) = output_names[each(0..output_names.size)]
-  (picture_name, picture_file) = output_names[each(0..output_names.size)]
-  with_tool(() => {
-    write_file("dir/old", "")
-    outcome = run_command("lone -t {table_name} -p {picture_name}")
-    if table_file == picture_file {
-      expect outcome == refusal(2, "--picture and --table can't go to the same place")
-    } else if table_file == "new/below" or picture_file == "new/below" {
-      expect outcome.exit_code == 3
-    } else {
-      expect outcome == CommandResult {}
-      expect read_file(table_file) == known_tables.lone
-      expect read_file(picture_file) == run_command("lone -p -").stdout
-    }
   })
 }
 
@@ -287,22 +208,6 @@ test "one run writes all three outputs, each as it is alone" (seed: u64) with sc
     expect read_file("out.csv") == drawn.csv()
     expect read_file("out.svg") == run_command("level -p -").stdout
     expect read_file("out.ply") == mesh_model.of_table(drawn.csv(), drawn.colors)
-  })
-}
-
-test "the mesh never overwrites another output, and then nothing is written" with scenarios {
-  (options, other) = each(
-    ("-t out -m ./out", "--table"),
-    ("-t out -p third -m out", "--table"),
-    ("-t - -m -", "--table"),
-    ("-p out -m ./out", "--picture"),
-    ("-t third -p out -m out", "--picture"),
-    ("-t third -p - -m -", "--picture"),
-  )
-  with_tool(() => {
-    expect run_command("lone {options}")
-      == refusal(2, "--mesh and {other} can't go to the same place")
-    expect read_file("out") is none and read_file("third") is none
   })
 }
 
@@ -532,170 +437,6 @@ test "a box whose faces all look away has an empty picture" with scenarios {
   })
 }
 
-// The fake disk keeps a removed file under a key with a NUL, until a power cut can't bring it back.
-fn all_files() -> Map<Text, List<u8>> {
-  var files = main_host().edit_disk(disk => copy disk.files)
-  files.retain((name, _) => not name.has(0))
-  files
-}
-
-// A refused run prints only its message, leaves every file as it was, and makes no new one.
-fn expect_refused(arguments: Str, exit_code: u8, message: Str) {
-  before = all_files()
-  expect run_command(arguments) == refusal(exit_code, message)
-  expect all_files() == before
-}
-
-test "forgetting the mesh's name doesn't replace another level" with scenarios {
-  with_tool(() => {
-    write_file("a.txt", "b = #e0906c\n#b\n")
-    write_file("b.txt", "#\n")
-    expect_refused("--mesh a.txt b.txt", 2, "--mesh would replace a.txt, which isn't a mesh")
-    expect run_command("a.txt --table -") == CommandResult { stdout: known_tables.pair }
-  })
-}
-
-test "swapping the level and its table doesn't replace the level" with scenarios {
-  with_tool(() => {
-    write_file("level.txt", "#\n")
-    expect run_command("level.txt --table level.csv") == CommandResult {}
-    expect_refused(
-      "level.csv --table level.txt --mesh -",
-      2,
-      "--table would replace level.txt, which isn't a table",
-    )
-  })
-}
-
-test "an empty file is replaced, and so is a mesh with CR LF" with scenarios {
-  with_tool(() => {
-    write_file("level.txt", "#\n\nb\n")
-    write_file("old.ply", mesh_model.header(0, 0).replace("\n", "\r\n"))
-    write_file("empty.svg", "")
-    expect run_command("level.txt --mesh old.ply --picture empty.svg --table - --merge --merge")
-      == CommandResult { stdout: known_tables.stack }
-    expect read_file("old.ply") == mesh_model.merged(known_tables.stack, Map())
-    expect read_file("empty.svg") == run_command("level.txt -p -").stdout
-  })
-}
-
-fn make_link(target: Str, at: Str) {
-  main_host().run_function(() => {
-    file_details.make_symlink_below(io.Folder.open_to_edit("."), at, target) catch e {
-      panic("no link: {e}")
-    }
-  })
-}
-
-// Checks the rules in NOTES.md that keep a slip from losing the user's work.
-fn expect_no_loss(slip: Slip) {
-  for name, contents in slip.files { write_file(name, contents) }
-  for name, target in slip.links { make_link(target, name) }
-  before = all_files()
-  outcome = run_command(slip.arguments())
-  after = all_files()
-  for name, was in before {
-    now = after.get(name) else {
-      expect name.ends_with(".saving~")
-      continue
-    }
-
-    if was.size > 0 and now != was {
-      expect kind_of(was) is not none and kind_of(was) == kind_of(now)
-    }
-  }
-
-  if outcome.exit_code != 0 {
-    expect outcome.exit_code is 1 | 2 and after == before
-    return
-  }
-
-  level_name = slip.file_behind(slip.level)
-  expect read_file(level_name) == slip.files[level_name]
-  for (kind, name) in slip.outputs {
-    expect read_file(slip.file_behind(name)) == run_command("{slip.level} {kind.option} -").stdout
-  }
-}
-
-test "no slip on the command line loses any work" (seed: u64) with scenarios {
-  with_tool(() => expect_no_loss(slips.draw(seed, ["a", "b", "c", "d", "e", "f"])))
-}
-
-// Each way to cut an old output short near its start, or to change one byte there.
-fn near_misses(output: Str) -> List<Text> {
-  var texts = List<Text>()
-  for at in 0..min(output.size, 44) {
-    texts.push(output[..at])
-    texts.push(output[..at] + "?" + output[at + 1..])
-  }
-
-  texts
-}
-
-test "an output replaces exactly the files that are empty or start as it does" with scenarios {
-  kind = each(Kind.all)
-  output = each(old_table, old_picture, "ply\nformat ascii 1.0\n", "ply\r\nformat ascii 1.0\r\n")
-  name = each("old", "link")
-  with_tool(() => {
-    make_link("old", "link")
-    fresh = run_command("lone {kind.option} -").stdout
-    for contents in near_misses(output) {
-      write_file("old", contents)
-      outcome = run_command("lone {kind.option} {name}")
-      if contents.is_empty() or kind_of(contents) == kind {
-        expect outcome == CommandResult {} and read_file("old") == fresh
-      } else {
-        expect outcome.exit_code == 2 and read_file("old") == contents
-        expect outcome.stderr.starts_with("aobake: {kind.option} would replace {name}, ")
-      }
-    }
-  })
-}
-
-test "another file is refused before any output is written or printed" with scenarios {
-  (options, message) = each(
-    ("-t - -p new -m nook", "--mesh would replace nook, which isn't a mesh"),
-    ("-t new -p old.csv -m -", "--picture would replace old.csv, which isn't a picture"),
-    ("-t old.csv -m nook", "--mesh would replace nook, which isn't a mesh"),
-  )
-  with_tool(() => {
-    write_file("old.csv", old_table)
-    expect_refused("lone {options}", 2, message)
-  })
-}
-
-test "the other refusals come before that of another file" with scenarios {
-  with_tool(() => {
-    write_file("bad", "# #\n")
-    expect_refused("bad -t nook", 1, "bad:1:2: a row can't have spaces, so write . for air")
-    expect_refused("gone -t nook", 2, "gone: no such file or folder")
-    expect_refused("lone -t nook -m lone", 2, "--mesh would overwrite the level")
-    expect_refused(
-      "lone -t nook -p out -m out",
-      2,
-      "--mesh and --picture can't go to the same place",
-    )
-  })
-}
-
-test "a file that can't be read isn't replaced, unless it's empty" with scenarios {
-  with_tool(() => {
-    write_file("old.ply", known_meshes.post())
-    main_host().run_function(() => {
-      file_details.chmod("old.ply", 0o200) catch e { panic("no chmod: {e}") }
-    })
-
-    expect_refused(
-      "lone -t new.csv -p - -m old.ply",
-      3,
-      "--mesh can't read what it would replace: old.ply: access is denied",
-    )
-    write_file("old.ply", "")
-    expect run_command("lone -m old.ply") == CommandResult {}
-    expect read_file("old.ply") == run_command("lone -m -").stdout
-  })
-}
-
 test "a level with no rows doesn't replace a good mesh" with scenarios {
   text = each("", "// Made by a script.\nb = #e0906c\n\n")
   with_tool(() => {
@@ -728,80 +469,6 @@ test "repeating --merge or --diagonals is harmless" with scenarios {
   })
 }
 
-// The name that o.ply has until its save is finished.
-const unfinished = ".o.ply.854bec7e12448727.saving~"
-
-test "a save doesn't delete the level, or a table from the same run" with scenarios {
-  (arguments, culprit) = each(
-    (unfinished, "the level"),
-    ("link", "the level"),
-    ("lone --table {unfinished}", "--table"),
-    ("lone --picture link", "--picture"),
-  )
-  with_tool(() => {
-    write_file(unfinished, if culprit == "the level" { "##\n" } else { "" })
-    make_link(unfinished, "link")
-    expect_refused(
-      "{arguments} --mesh o.ply",
-      2,
-      "{culprit} can't be a .saving~ file, since a save may delete that",
-    )
-  })
-}
-
-// Kills a run while it saves this output, and returns the name of the file that it leaves.
-fn interrupt_save(output: Str) -> Text {
-  before = all_files()
-  set_disk_fault(:slow(10s))
-  _ = start_command("lone --mesh {output}")
-  scenarios.wait(1s)
-  scenarios.kill()
-  set_disk_fault(:ok)
-  [stray] = all_files().keys().filter(name => not before.has(name)) else panic("one stray file")
-  stray
-}
-
-// The name comes from a real save, so this holds even if saves come to be named another way.
-test "no work is lost under the name that a save uses" with scenarios {
-  saved = each("out", "a".repeat(250))
-  saver = each(Kind.all)
-  victim: Kind? = each(none, :csv, :svg, :ply)  // None is the level.
-  link_count = each(0..3)
-  with_tool(() => {
-    var name = interrupt_save(saved), slip = Slip { level: "level", outputs: [(saver, saved)] }
-    remove_file(name)
-    if victim is none { slip.files[name] = "##\n" } else { slip.files["level"] = "##\n" }
-    for index in 0..link_count {
-      slip.links["link{index}"] = replace(edit name, "link{index}")
-    }
-
-    if victim is some(kind) { slip.outputs.push((kind, name)) } else { slip.level = name }
-    expect_no_loss(slip)
-  })
-}
-
-test "the next save removes what an interrupted one left" with scenarios {
-  with_tool(() => {
-    expect interrupt_save("o.ply") == unfinished
-    expect run_command("lone --mesh o.ply") == CommandResult {}
-    expect read_file(unfinished) is none
-  })
-}
-
-test "any name that ends in .saving~ is refused, but not one that only has it inside"
-    with scenarios {
-  with_tool(() => {
-    write_file("dir.saving~/a.saving~.txt", ".#\n")
-    make_link("lone", "lone.saving~")
-    why = "can't be a .saving~ file, since a save may delete that"
-    expect_refused("lone.saving~ -t -", 2, "the level {why}")
-    expect_refused("lone -t nook -m new.saving~", 2, "--mesh {why}")
-    expect_refused("lone -t lone.saving~", 2, "--table would overwrite the level")
-    expect run_command("dir.saving~/a.saving~.txt -t dir.saving~/saving~") == CommandResult {}
-    expect read_file("dir.saving~/saving~") == known_tables.lone
-  })
-}
-
 test "a box's table has the shadows of the voxels outside it" with scenarios {
   with_tool(() => {
     write_file("level", "###\n###\n###\n\n##.\n#.#\n.#.\n")
@@ -830,33 +497,6 @@ test "a picture's text is the same from one release to the next" with scenarios 
   })
 }
 
-test "each check takes the outputs in the order of saving, however they were given" with scenarios {
-  (options, message) = each(
-    ("--mesh lone --picture out --table ./out", "--picture and --table can't go to the same place"),
-    ("-m lone -p lone -t lone", "--table would overwrite the level"),
-    ("-m out -p lone -t out", "--picture would overwrite the level"),
-    (
-      "-m a.saving~ -p b.saving~",
-      "--picture can't be a .saving~ file, since a save may delete that",
-    ),
-    (
-      "--mesh nook --picture old.csv --table -",
-      "--picture would replace old.csv, which isn't a picture",
-    ),
-  )
-  with_tool(() => {
-    write_file("old.csv", old_table)
-    expect_refused("lone {options}", 2, message)
-  })
-}
-
-test "a mistake in the level is reported before a clash" with scenarios {
-  with_tool(() => {
-    write_file("bad", "##\nb=#c9694a\n")
-    expect_refused("bad --table bad", 1, "bad:2:1: a color is written as in b = #c9694a")
-  })
-}
-
 test "a table that was printed stays printed when the picture can't be written" with scenarios {
   with_tool(() => {
     before = all_files()
@@ -866,13 +506,5 @@ test "a table that was printed stays printed when the picture can't be written" 
     }
 
     expect all_files() == before
-  })
-}
-
-test "if a path can't be checked for a clash, nothing is written" with scenarios {
-  with_tool(() => {
-    make_link("loop", "loop")
-    expect_refused("lone -t new -p nook/new", 3, "nook/new: it isn't a folder")
-    expect_refused("lone -t - -p loop", 3, "loop: the path or the operation is invalid")
   })
 }
