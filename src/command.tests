@@ -14,10 +14,6 @@ pub fn with_tool(scene: fn()) {
   )
 }
 
-pub fn refusal(exit_code: u8, message: Str) -> CommandResult {
-  CommandResult { exit_code, stderr: "aobake: {message}\n" }
-}
-
 // The fake disk keeps a removed file under a key with a NUL, until a power cut can't bring it back.
 pub fn all_files() -> Map<Text, List<u8>> {
   var files = main_host().edit_disk(disk => copy disk.files)
@@ -25,11 +21,18 @@ pub fn all_files() -> Map<Text, List<u8>> {
   files
 }
 
-// A refused run prints only its message, leaves every file as it was, and makes no new one.
-pub fn expect_refused(arguments: Str, exit_code: u8, message: Str) {
+// Runs a command that has to leave every file as it was, and make no new one.
+pub fn run_changing_no_file(arguments: Str) -> CommandResult {
   before = all_files()
-  expect run_command(arguments) == refusal(exit_code, message)
+  outcome = run_command(arguments)
   expect all_files() == before
+  outcome
+}
+
+// A refused run prints only its message, and changes no file.
+pub fn expect_refused(arguments: Str, exit_code: u8, message: Str) {
+  expect run_changing_no_file(arguments)
+    == CommandResult { exit_code, stderr: "aobake: {message}\n" }
 }
 
 pub fn make_link(target: Str, at: Str) {

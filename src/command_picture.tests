@@ -32,12 +32,14 @@ test "diagonals are drawn only on request" with scenarios {
   })
 }
 
-fn expect_picture(drawn: model.Drawing, option: Str, view: Str) {
+// `option` is how the command is asked for `view`. Only a box can leave the backs of faces in view.
+fn expect_picture(drawn: model.Drawing, option: Str, view: Str, chunk: model.Chunk? = none) {
+  box_option = if chunk is some(box) { " {box.option()}" } else { "" }
   with_tool(() => {
     write_file("level", drawn.text)
-    outcome = run_command("level -p -{option}")
+    outcome = run_command("level -p -{option}{box_option}")
     expect outcome.exit_code == 0 and outcome.stderr == ""
-    expected = pixels.of_table(drawn.csv(), drawn.colors, view)
+    expected = pixels.of_table(drawn.csv(chunk), drawn.colors, view, culls: chunk is not none)
     expect pixels.first_difference(pixels.of_svg(outcome.stdout), expected) is none
   })
 }
@@ -68,14 +70,7 @@ test "a box's picture is what an engine would draw from the box's table" (
   view: View,
 ) with scenarios {
   drawn = model.drawing(seed, 7)
-  chunk = drawn.chunk(box_seed)
-  with_tool(() => {
-    write_file("level", drawn.text)
-    outcome = run_command("level -p - --view {view.name} {chunk.option()}")
-    expect outcome.exit_code == 0 and outcome.stderr == ""
-    expected = pixels.of_table(drawn.csv(chunk), drawn.colors, view.name, culls: true)
-    expect pixels.first_difference(pixels.of_svg(outcome.stdout), expected) is none
-  })
+  expect_picture(drawn, " --view {view.name}", view.name, drawn.chunk(box_seed))
 }
 
 test "a box is drawn and framed as if it were alone, even where the level would hide it"

@@ -1,7 +1,7 @@
 // Tests how the command reads a level and its options, and the table that it gives. The files
 // command_*.tests and safeguards.tests have the rest of its tests.
 import server/scenarios { CommandResult, read_file, run_command, write_file }
-import ./command { expect_refused, refusal, with_tool }
+import ./command { expect_refused, run_changing_no_file, with_tool }
 import ./known_meshes
 import ./known_tables
 import ./mesh_model
@@ -72,13 +72,10 @@ test "a level that can't be read leaves the old table alone" with scenarios {
   with_tool(() => {
     write_file("out.csv", old_table)
     write_file("bad", "##\n# #\n")
-    expect run_command("bad -t out.csv")
-      == refusal(1, "bad:2:2: a row can't have spaces, so write . for air")
+    expect_refused("bad -t out.csv", 1, "bad:2:2: a row can't have spaces, so write . for air")
     write_file("bad", concat(["#", [0xff]]))
-    expect run_command("bad -t out.csv")
-      == refusal(1, "bad:1:2: a voxel has to be a printable ASCII character")
-    expect run_command("gone -t out.csv") == refusal(2, "gone: no such file or folder")
-    expect read_file("out.csv") == old_table
+    expect_refused("bad -t out.csv", 1, "bad:1:2: a voxel has to be a printable ASCII character")
+    expect_refused("gone -t out.csv", 2, "gone: no such file or folder")
   })
 }
 
@@ -96,9 +93,11 @@ test "a comment that ends with a lone CR doesn't swallow the rows after it" with
   with_tool(() => {
     write_file("out.csv", old_table)
     write_file("mac", "// A step.\r##\r\r#\r")
-    expect run_command("mac -t out.csv")
-      == refusal(1, "mac:1:11: a line has to end with LF or CR LF, and not CR alone")
-    expect read_file("out.csv") == old_table
+    expect_refused(
+      "mac -t out.csv",
+      1,
+      "mac:1:11: a line has to end with LF or CR LF, and not CR alone",
+    )
   })
 }
 
@@ -125,8 +124,11 @@ test "a level whose line endings change partway is baked whole, or refused" (see
 test "a mistake that's outside the box is still refused" with scenarios {
   with_tool(() => {
     write_file("bad", "#\n.\n.\n# #\n")
-    expect run_command("bad --table - --box 0,0,0,0,0,0")
-      == refusal(1, "bad:4:2: a row can't have spaces, so write . for air")
+    expect_refused(
+      "bad --table - --box 0,0,0,0,0,0",
+      1,
+      "bad:4:2: a row can't have spaces, so write . for air",
+    )
   })
 }
 
@@ -134,7 +136,7 @@ test "a mistake that's outside the box is still refused" with scenarios {
 
 test "a run with no output is refused" with scenarios {
   with_tool(() => {
-    outcome = run_command("lone")
+    outcome = run_changing_no_file("lone")
     expect outcome.exit_code == 2
       and outcome.stderr.contains("give at least one of --picture, --table and --mesh")
   })
@@ -142,7 +144,7 @@ test "a run with no output is refused" with scenarios {
 
 test "--merge without --mesh is a wrong option" with scenarios {
   with_tool(() => {
-    outcome = run_command("lone {each("--table - ", "--picture - ", "")}--merge")
+    outcome = run_changing_no_file("lone {each("--table - ", "--picture - ", "")}--merge")
     expect outcome.exit_code == 2 and outcome.stdout == "" and outcome.stderr.contains("--mesh")
   })
 }
@@ -150,9 +152,8 @@ test "--merge without --mesh is a wrong option" with scenarios {
 test "a wrong box is a wrong option, and nothing is written" with scenarios {
   box = each("0,0,2,5,5,1", "0,0,0,15,15", "-1,0,0,1,1,1", "0,0,0,1,1,1000000000", "")
   with_tool(() => {
-    outcome = run_command("lone --table - --mesh out.ply --box{each(" ", "=")}{box}")
+    outcome = run_changing_no_file("lone --table - --mesh out.ply --box{each(" ", "=")}{box}")
     expect outcome.exit_code == 2 and outcome.stdout == "" and outcome.stderr.contains("--box")
-    expect read_file("out.ply") is none
   })
 }
 

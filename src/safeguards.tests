@@ -4,7 +4,7 @@ import server/scenarios {
   CommandResult, main_host, read_file, remove_file, run_command, set_disk_fault, start_command,
   write_file,
 }
-import ./command { all_files, expect_refused, make_link, refusal, with_tool }
+import ./command { all_files, expect_refused, make_link, run_changing_no_file, with_tool }
 import ./known_meshes
 import ./known_tables
 import ./mesh_model
@@ -14,28 +14,25 @@ import ./slips { Kind, Slip, kind_of, old_picture, old_table }
 
 test "the level is never overwritten" with scenarios {
   with_tool(() => {
-    expect run_command("lone -t {each("lone", "./lone")}")
-      == refusal(2, "--table would overwrite the level")
-    expect run_command("lone -p ./lone") == refusal(2, "--picture would overwrite the level")
-    expect run_command("lone --table - --mesh ./lone")
-      == refusal(2, "--mesh would overwrite the level")
-    expect read_file("lone") == ".#\n"
+    expect_refused("lone -t {each("lone", "./lone")}", 2, "--table would overwrite the level")
+    expect_refused("lone -p ./lone", 2, "--picture would overwrite the level")
+    expect_refused("lone --table - --mesh ./lone", 2, "--mesh would overwrite the level")
   })
 }
 
 test "a refused picture leaves the table unwritten too" with scenarios {
   with_tool(() => {
-    expect run_command("lone -t out.csv -p lone")
-      == refusal(2, "--picture would overwrite the level")
-    expect read_file("out.csv") is none
+    expect_refused("lone -t out.csv -p lone", 2, "--picture would overwrite the level")
   })
 }
 
 test "the picture never overwrites the table" with scenarios {
   with_tool(() => {
-    expect run_command("lone {each("-t out -p out", "-t out -p ./out", "-t - -p -")}")
-      == refusal(2, "--picture and --table can't go to the same place")
-    expect read_file("out") is none
+    expect_refused(
+      "lone {each("-t out -p out", "-t out -p ./out", "-t - -p -")}",
+      2,
+      "--picture and --table can't go to the same place",
+    )
   })
 }
 
@@ -49,16 +46,17 @@ test "the mesh never overwrites another output, and then nothing is written" wit
     ("-t third -p - -m -", "--picture"),
   )
   with_tool(() => {
-    expect run_command("lone {options}")
-      == refusal(2, "--mesh and {other} can't go to the same place")
-    expect read_file("out") is none and read_file("third") is none
+    expect_refused("lone {options}", 2, "--mesh and {other} can't go to the same place")
   })
 }
 
 test "a table in a missing folder isn't called a clash with the picture" with scenarios {
   with_tool(() => {
-    expect run_command("lone -t out/t.csv -p out")
-      == refusal(3, "the table wasn't written: out/t.csv: no such file or folder")
+    expect_refused(
+      "lone -t out/t.csv -p out",
+      3,
+      "the table wasn't written: out/t.csv: no such file or folder",
+    )
   })
 }
 
@@ -80,13 +78,13 @@ test "the outputs clash exactly when they're one file" with scenarios {
   (picture_name, picture_file) = output_names[each(0..output_names.size)]
   with_tool(() => {
     write_file("dir/old", "")
-    outcome = run_command("lone -t {table_name} -p {picture_name}")
+    arguments = "lone -t {table_name} -p {picture_name}"
     if table_file == picture_file {
-      expect outcome == refusal(2, "--picture and --table can't go to the same place")
+      expect_refused(arguments, 2, "--picture and --table can't go to the same place")
     } else if table_file == "new/below" or picture_file == "new/below" {
-      expect outcome.exit_code == 3
+      expect run_command(arguments).exit_code == 3
     } else {
-      expect outcome == CommandResult {}
+      expect run_command(arguments) == CommandResult {}
       expect read_file(table_file) == known_tables.lone
       expect read_file(picture_file) == run_command("lone -p -").stdout
     }
@@ -232,11 +230,12 @@ test "an output replaces exactly the files that are empty or start as it does" w
     fresh = run_command("lone {kind.option} -").stdout
     for contents in near_misses(output) {
       write_file("old", contents)
-      outcome = run_command("lone {kind.option} {name}")
+      arguments = "lone {kind.option} {name}"
       if contents.is_empty() or kind_of(contents) == kind {
-        expect outcome == CommandResult {} and read_file("old") == fresh
+        expect run_command(arguments) == CommandResult {} and read_file("old") == fresh
       } else {
-        expect outcome.exit_code == 2 and read_file("old") == contents
+        outcome = run_changing_no_file(arguments)
+        expect outcome.exit_code == 2
         expect outcome.stderr.starts_with("aobake: {kind.option} would replace {name}, ")
       }
     }
