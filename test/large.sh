@@ -1,15 +1,9 @@
 #!/bin/sh
-# Bakes a checkerboard of 128 voxels each way, which has the most faces that a level of that size
-# can have. Every inner corner has both side neighbors solid.
+# Bakes a checkerboard of 128 voxels each way.
 set -eu
+. "$(dirname "$0")/helpers.sh"
 
-awk 'BEGIN {
-  for (x = 0; x < 64; x++) { even = even "#."; odd = odd ".#" }
-  for (y = 0; y < 128; y++) {
-    for (z = 0; z < 128; z++) print ((y + z) % 2 ? odd : even)
-    print ""
-  }
-}' > level.txt
+checkerboard 128 > level.txt
 
 "$PROGRAM" level.txt --table - --picture level.svg --diagonals |
   awk '/,3,3,3,3,0$/ { dark++ } END { print NR - 1, dark }' > counts

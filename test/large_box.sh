@@ -2,17 +2,12 @@
 # Bakes boxes of large levels. The limit on CPU time leaves room for a slow machine, but not for
 # work that grows with the box's size, or for baking a whole checkerboard to keep one chunk.
 set -eu
+. "$(dirname "$0")/helpers.sh"
 
 quickly() { (ulimit -t 2; "$PROGRAM" "$@"); }
 
 # A checkerboard of 256 voxels each way has 50 million faces.
-awk 'BEGIN {
-  for (x = 0; x < 128; x++) { even = even "#."; odd = odd ".#" }
-  for (y = 0; y < 256; y++) {
-    for (z = 0; z < 256; z++) print ((y + z) % 2 ? odd : even)
-    print ""
-  }
-}' > checks.txt
+checkerboard 256 > checks.txt
 
 # Each corner of an inner chunk has both side neighbors solid, even on the chunk's border.
 quickly checks.txt --box 16,1,16,31,64,31 --table chunk.csv --mesh chunk.ply --picture chunk.svg
