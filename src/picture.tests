@@ -1,8 +1,7 @@
 // These tests read the SVG back as a viewer would, and compare it with the baked faces.
-import vectors { vec2 }
 import ./pixels
 import ./samples { Sample }
-import ./svg_reader { attribute, between, floats, spot_of, tags }
+import ./svg_reader { attribute, floats, gradient_of, group_of, spot_of, spots_of, tags }
 
 fn svg_of(faces: [Face], style: Style) -> Text {
   var bytes = List<u8>()
@@ -12,16 +11,10 @@ fn svg_of(faces: [Face], style: Style) -> Text {
 
 // The color that a polygon's fill has at one of its vertices, where a gradient has to be at a stop.
 fn color_at(group: Str, shape: Str, spot: Spot) -> Text {
-  fill = attribute(shape, "fill")
-  if not fill.starts_with("url") { return fill }
-  gradient = between(group, "<linearGradient id='{between(fill, "#", ")")}'", "</linearGradient>")
-  from = spot_of(gradient, "x1", "y1")
-  along = spot_of(gradient, "x2", "y2") - from
-  offset = (spot - from).dot(along) / along.length_squared()
-  stop = gradient.split_text("<stop")
-    .list()[1..]
-    .first_where(stop => (floats(attribute(stop, "offset"))[0] - offset).abs() < 0.005)
-  attribute(stop else panic("no stop at {offset}"), "stop-color")
+  gradient = gradient_of(group, shape) else return attribute(shape, "fill")
+  offset = gradient.offset_at(spot)
+  stop = gradient.stops.first_where(((at, _)) => (at - offset).abs() < 0.005)
+  (stop else panic("no stop at {offset}")).1
 }
 
 fn corner_at(lens: Camera, face: Face, spot: Spot) -> Int {
@@ -40,17 +33,17 @@ test "each face is drawn in order and in the frame, with its own values and spli
   placed = tags(svg, "use")
   expect placed.size == painted.size
   for index, face in painted {
-    group = between(svg, "<g id='{attribute(placed[index], "href")[1..]}'>", "</g>")
+    group = group_of(svg, placed[index])
     var times_used = [0; 4]
     for shape in tags(group, "polygon") {
       // Or it would look like a seam.
       expect attribute(shape, "stroke") == attribute(shape, "fill")
-      for pair in floats(attribute(shape, "points")).chunks(2) {
-        spot = spot_of(placed[index], "x", "y") + vec2(pair[0], pair[1])
+      for in_tile in spots_of(shape) {
+        spot = spot_of(placed[index], "x", "y") + in_tile
         expect frame[0] < spot.x < frame[0] + frame[2] and frame[1] < spot.y < frame[1] + frame[3]
         corner = corner_at(lens, face, spot)
         times_used[corner] += 1
-        expect color_at(group, shape, vec2(pair[0], pair[1]))
+        expect color_at(group, shape, in_tile)
           == hex(shade.lit(shade.base_color(Map(), face.material), face.side, face.corners[corner]))
       }
     }
@@ -68,7 +61,7 @@ test "the switch draws each face's split, and changes nothing else" (sample: Sam
 
   placed = tags(svg, "use")
   for index, face in view.painting_order(faces) {
-    group = between(svg, "<g id='{attribute(placed[index], "href")[1..]}'>", "</g>")
+    group = group_of(svg, placed[index])
     [line] = tags(group, "line") else panic("a face has one diagonal")
     expect group.lines().last() == line  // Or the face's own triangles would cover it.
     at = spot_of(placed[index], "x", "y")

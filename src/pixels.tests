@@ -1,13 +1,10 @@
 // Two ways to a picture's pixels: painting its SVG as a viewer would, and drawing the table with a
 // depth buffer as an engine would. Of the program, they use only the color of a lit corner.
-import csv
-import shading
 import vectors { Vec2, Vec3, vec2, vec3 }
-import ./level { Material }
-import ./model { Facing, Place }
-import ./shade
-import ./side { Side }
-import ./svg_reader { attribute, between, floats, spot_of, tags }
+import ./lit_colors { shades }
+import ./model { Place }
+import ./svg_reader { Gradient, attribute, gradient_of, spot_of, spots_of, tags }
+import ./table_reader { rows_of }
 
 type Spot = Vec2<F64>
 
@@ -51,7 +48,7 @@ fn blend(stops: [(F64, Color)], at: F64) -> Color {
 }
 
 // A polygon of a tile. One that has a plain fill has a single stop.
-data Shape { spots: List<Spot>, from: Spot, to: Spot, stops: List<(F64, Color)> }
+data Shape { spots: List<Spot>, gradient: Gradient?, stops: List<(F64, Color)> }
 
 pub fn color_of(hex: Str) -> Color {
   channels =
@@ -60,18 +57,9 @@ pub fn color_of(hex: Str) -> Color {
 }
 
 fn shape_of(group: Str, tag: Str) -> Shape {
-  spots = floats(attribute(tag, "points")).chunks(2).map(pair => vec2(pair[0], pair[1]))
-  fill = attribute(tag, "fill")
-  if not fill.starts_with("url") {
-    return Shape { spots, from: vec2(0.0, 0.0), to: vec2(1.0, 0.0), stops: [(0.0, color_of(fill))] }
-  }
-
-  gradient = between(group, "<linearGradient id='{between(fill, "#", ")")}'", "</linearGradient>")
-  expect attribute(gradient, "gradientUnits") == "userSpaceOnUse"
-  stops = gradient.split_text("<stop")
-    .list()[1..]
-    .map(stop => (floats(attribute(stop, "offset"))[0], color_of(attribute(stop, "stop-color"))))
-  Shape { spots, from: spot_of(gradient, "x1", "y1"), to: spot_of(gradient, "x2", "y2"), stops }
+  gradient = gradient_of(group, tag)
+  stops = if gradient is some(found) { found.stops } else { [(0.0, attribute(tag, "fill"))] }
+  Shape { spots: spots_of(tag), gradient, stops: stops.map(((at, hex)) => (at, color_of(hex))) }
 }
 
 pub fn of_svg(svg: Str) -> Pixels {
@@ -88,9 +76,8 @@ pub fn of_svg(svg: Str) -> Pixels {
   for tag in tags(svg, "use") {
     origin = spot_of(tag, "x", "y")
     for shape in tiles[attribute(tag, "href")] {
-      along = shape.to - shape.from
       each_pixel(shape.spots.map(spot => origin + spot), (pixel, at, _) => {
-        offset = (at - origin - shape.from).dot(along) / along.length_squared()
+        offset = shape.gradient?.offset_at(at - origin) else 0.0
         painted[pixel] = blend(shape.stops, offset)
       })
     }
@@ -115,33 +102,24 @@ fn project(vertex: Place, view: Str) -> (Spot, F64) {
   (vec2((right - left) * across, (right + left) * 16.0 - y * 32.0), right + left + y)
 }
 
-pub fn shades(colors: Map<u8, u32>, material: u8, side_name: Str) -> List<(F64, Color)> {
-  base = colors.get(material).map(chosen => shading.srgb(chosen))
-    else shade.base_color(Map(), Material(material))
-  facing = Side.from_name(side_name) else panic("{side_name} isn't a side")
-  [0, 1, 2, 3].map(value => {
-    [red, green, blue, _] = shade.lit(base, facing, u8(value)).opaque().to_packed().le_bytes()
-    (F64(value), vec3(F64(red), F64(green), F64(blue)))
-  })
-}
-
 // Draws every row, even those that face away, and keeps what's nearest at each pixel. A box's cut
 // leaves the backs of faces in view, which an engine that `culls` doesn't draw.
 pub fn of_table(text: Str, colors: Map<u8, u32>, view: Str, culls: Bool = false) -> Pixels {
   var nearest = Map<(Int, Int), F64>(), drawn = Pixels()
-  for cells in csv.rows(text, ',')[1..] {
-    numbers = cells.map(cell => cell.to_int() else 0)
-    facing = Facing.from_name(cells[3]) else panic("{cells[3]} isn't a side")
-    if culls and project(facing.normal, view).1 < 0.0 { continue }
-    stops = shades(colors, cells[4][0], cells[3])
-    voxel = [numbers[0], numbers[1], numbers[2]]
-    vertices = facing.corners.map(corner => project(model.plus(voxel, corner), view))
-    for [a, b, c] in if cells[9] == "0" { [[0, 1, 2], [2, 3, 0]] } else { [[1, 2, 3], [3, 0, 1]] } {
+  for row in rows_of(text) {
+    if culls and project(row.facing.normal, view).1 < 0.0 { continue }
+    var stops = List<(F64, Color)>()
+    for value, [red, green, blue] in shades(colors, row) {
+      stops.push((F64(value), vec3(F64(red), F64(green), F64(blue))))
+    }
+
+    vertices = row.facing.corners.map(corner => project(model.plus(row.voxel, corner), view))
+    for [a, b, c] in row.triangles() {
       each_pixel([vertices[a].0, vertices[b].0, vertices[c].0], (pixel, _, weights) => {
         nearness = weights.dot(vec3(vertices[a].1, vertices[b].1, vertices[c].1))
         if nearest.get(pixel) is some(other) and other > nearness { return }
         nearest[pixel] = nearness
-        values = vec3(F64(numbers[5 + a]), F64(numbers[5 + b]), F64(numbers[5 + c]))
+        values = vec3(F64(row.values[a]), F64(row.values[b]), F64(row.values[c]))
         drawn[pixel] = blend(stops, weights.dot(values))
       })
     }
