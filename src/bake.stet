@@ -1,8 +1,8 @@
 // Finds the faces of a level that have air in front of them, and bakes their corners.
 import ./level { Level, Material, Point }
 import ./occlusion { Corners, Occlusion, Split }
-import ./region { Region, holds }
 import ./side { Corner, Side, is_right, is_upper }
+import ./voxel_box { VoxelBox, holds }
 
 pub data Face { at: Point, side: Side, material: Material, corners: Corners }
 
@@ -13,9 +13,9 @@ pub fn Face.split(self) -> Split {
   occlusion.split(@corners)
 }
 
-// The box only chooses the voxels. Their neighbors come from the whole level, or chunks would have
+// The box only chooses the voxels. Their neighbors come from the whole level, or boxes would have
 // walls between them, and shadows that jump at their borders.
-pub fn faces(level: Level, box: Region = region.everywhere) -> List<Face> {
+pub fn faces(level: Level, box: VoxelBox = voxel_box.everywhere) -> List<Face> {
   claim is_in_order(result)
   claim every face in result { holds(box, face.at) and is_baked(level, face) }
   claim every at: Point {
@@ -183,7 +183,7 @@ spec fn precedes(a: Face, b: Face) -> Bool {
   is_before(a.at, b.at.x, b.at.y, b.at.z) or (a.at == b.at and rank(a.side) < rank(b.side))
 }
 
-spec fn is_done_before(level: Level, box: Region, found: [Face], x: Int, y: Int, z: Int) -> Bool {
+spec fn is_done_before(level: Level, box: VoxelBox, found: [Face], x: Int, y: Int, z: Int) -> Bool {
   (every face in found { holds(box, face.at) and is_baked(level, face) }) and every at: Point {
     every side: Side {
       copies(found, at, side)
@@ -197,7 +197,7 @@ spec fn is_done_before(level: Level, box: Region, found: [Face], x: Int, y: Int,
 }
 
 // A box gives the faces that its voxels have in the whole bake, with the same values and order.
-pub proof fn a_box_only_leaves_faces_out(level: Level, box: Region) {
+pub proof fn a_box_only_leaves_faces_out(level: Level, box: VoxelBox) {
   spec (whole, boxed) = (faces(level), faces(level, box))
   claim boxed == whole.filter(face => holds(box, face.at))
 
@@ -207,7 +207,7 @@ pub proof fn a_box_only_leaves_faces_out(level: Level, box: Region) {
   same_members_sorted(boxed, kept, (a, b) => precedes(a, b))
 }
 
-pub proof fn a_box_around_the_level_changes_nothing(level: Level, box: Region) {
+pub proof fn a_box_around_the_level_changes_nothing(level: Level, box: VoxelBox) {
   require every at: Point {
     if solid(level, at.x, at.y, at.z) { holds(box, at) }
   }

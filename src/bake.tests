@@ -60,7 +60,7 @@ test "the bake matches a plain model" (sample: Sample) {
 }
 
 fn boxed(text: Str, box: Str) -> List<Face> {
-  faces(level.parse(text), region.parse(box) else panic("{box} isn't a box"))
+  faces(level.parse(text), voxel_box.parse(box) else panic("{box} isn't a box"))
 }
 
 test "a box gets no wall where it cuts through solid voxels" {
@@ -77,12 +77,12 @@ test "eight boxes that meet at a point share out the whole bake" (sample: Sample
   grid = samples.level_of(sample)
   [x, y, z] = cuts.map(cut => Size(cut % 5)) else panic("three cuts")
   halves = [x, y, z].map(cut => [
-    region.Span { first: 0, last: cut },
-    region.Span { first: cut + 1, last: 9 },
+    voxel_box.Span { first: 0, last: cut },
+    voxel_box.Span { first: cut + 1, last: 9 },
   ])
 
   for i in 0..8 {
-    box = Region { x: halves[0][i % 2], y: halves[1][i / 2 % 2], z: halves[2][i / 4] }
+    box = VoxelBox { x: halves[0][i % 2], y: halves[1][i / 2 % 2], z: halves[2][i / 4] }
     expect faces(grid, box) == faces(grid).filter(face => {
       (face.at.x > x, face.at.y > y, face.at.z > z) == (i % 2 == 1, i / 2 % 2 == 1, i / 4 == 1)
     })

@@ -60,19 +60,19 @@ test "a box gives a plain model's table, and the meshes that are made from its r
   box_seed: u64,
 ) with scenarios {
   drawn = model.drawing(seed, 8, material_count: each(1, 2))
-  chunk = drawn.chunk(box_seed)
-  rows = drawn.csv(chunk)
+  box = drawn.box(box_seed)
+  rows = drawn.csv(box)
   with_tool(() => {
     write_file("level", drawn.text)
-    expect run_command("level {chunk.option()} -t out.csv -m out.ply") == CommandResult {}
+    expect run_command("level {box.option()} -t out.csv -m out.ply") == CommandResult {}
     expect read_file("out.csv") == rows
     expect read_file("out.ply") == mesh_model.of_table(rows, drawn.colors)
-    expect run_command("level {chunk.option()} -m - --merge")
+    expect run_command("level {box.option()} -m - --merge")
       == CommandResult { stdout: mesh_model.merged(rows, drawn.colors) }
   })
 }
 
-test "merged chunks load side by side as the whole level's surface" (seed: u64) with scenarios {
+test "merged boxes load side by side as the whole level's surface" (seed: u64) with scenarios {
   drawn = model.drawing(seed, 6, material_count: 1)
   with_tool(() => {
     write_file("level", drawn.text)

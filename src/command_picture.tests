@@ -33,13 +33,13 @@ test "diagonals are drawn only on request" with scenarios {
 }
 
 // `option` is how the command is asked for `view`. Only a box can leave the backs of faces in view.
-fn expect_picture(drawn: model.Drawing, option: Str, view: Str, chunk: model.Chunk? = none) {
-  box_option = if chunk is some(box) { " {box.option()}" } else { "" }
+fn expect_picture(drawn: model.Drawing, option: Str, view: Str, box: model.VoxelBox? = none) {
+  box_option = if box is some(given) { " {given.option()}" } else { "" }
   with_tool(() => {
     write_file("level", drawn.text)
     outcome = run_command("level -p -{option}{box_option}")
     expect outcome.exit_code == 0 and outcome.stderr == ""
-    expected = pixels.of_table(drawn.csv(chunk), drawn.colors, view, culls: chunk is not none)
+    expected = pixels.of_table(drawn.csv(box), drawn.colors, view, culls: box is not none)
     expect pixels.first_difference(pixels.of_svg(outcome.stdout), expected) is none
   })
 }
@@ -70,7 +70,7 @@ test "a box's picture is what an engine would draw from the box's table" (
   view: View,
 ) with scenarios {
   drawn = model.drawing(seed, 7)
-  expect_picture(drawn, " --view {view.name}", view.name, drawn.chunk(box_seed))
+  expect_picture(drawn, " --view {view.name}", view.name, drawn.box(box_seed))
 }
 
 test "a box is drawn and framed as if it were alone, even where the level would hide it"

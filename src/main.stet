@@ -14,8 +14,8 @@ import ./mesh
 import ./output { Output, OutputKind }
 import ./picture { Style }
 import ./quad
-import ./region { Region }
 import ./safeguards
+import ./voxel_box { VoxelBox }
 
 // The only way to change a file is to save an output, once the system has said it isn't the level.
 claim never uses files except [files.read, io.save_or_print]
@@ -35,7 +35,7 @@ data Options {
   picture_file: cli.FileOrDash?,  // write an isometric picture as SVG
   table_file: cli.FileOrDash?,  // write the values of each face as CSV
   mesh_file: cli.FileOrDash?,  // write a mesh with colored vertices as PLY
-  box: Region?,  // bake only the voxels from this lowest one to this highest one
+  box: VoxelBox?,  // bake only the voxels from this lowest one to this highest one
   merge: Bool,  // join the mesh's faces into rectangles where they look alike
   diagonals: Bool,  // draw each face's split, in pink where the other would change the shadow
   view: View = :se,  // the corner that the picture is seen from
@@ -93,7 +93,7 @@ fn run(options: Options) {
   outputs = options.outputs()
   safeguards.check(options.level_file.path(), outputs)
 
-  faces = bake.faces(grid, options.box else region.everywhere)
+  faces = bake.faces(grid, options.box else voxel_box.everywhere)
   style = Style { view: options.view, palette: grid.palette, shows_diagonals: options.diagonals }
   for done, output in outputs {
     invariant every kind: OutputKind {

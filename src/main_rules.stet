@@ -19,7 +19,9 @@ spec fn are_baked_from(faces: [Face], options: Options) -> Bool {
   any io.read(from, _) returned bytes {
     from == options.level_file.path() and any level.parse(text) returned grid {
       text == bytes.utf8_lossy() and any bake.faces(source, box) returned baked {
-        identical(source, grid) and box == (options.box else region.everywhere) and baked == faces
+        identical(source, grid)
+          and box == (options.box else voxel_box.everywhere)
+          and baked == faces
       }
     }
   }

@@ -91,34 +91,34 @@ fn Drawing.occlusion(self, voxel: Place, facing: Facing, corner: Place) -> Int {
 }
 
 // A box's lowest voxel and its highest.
-pub data Chunk { low: Place, high: Place }
+pub data VoxelBox { low: Place, high: Place }
 
 // A box around one of the level's voxels, so that it seldom misses. It may reach past the level.
-pub fn Drawing.chunk(self, seed: u64) -> Chunk {
+pub fn Drawing.box(self, seed: u64) -> VoxelBox {
   var rng = random.new(seed)
   voxels = @voxels.keys()
   inside = rng.choice(voxels) else [0, 0, 0]
-  var chunk = Chunk { low: inside, high: inside }
+  var box = VoxelBox { low: inside, high: inside }
   for axis in 0..3 {
-    chunk.low[axis] = max(0, inside[axis] - rng.below(4))
-    chunk.high[axis] += rng.below(4)
+    box.low[axis] = max(0, inside[axis] - rng.below(4))
+    box.high[axis] += rng.below(4)
   }
 
-  chunk
+  box
 }
 
-pub fn Chunk.option(self) -> Text {
+pub fn VoxelBox.option(self) -> Text {
   "--box {@low[0]},{@low[1]},{@low[2]},{@high[0]},{@high[1]},{@high[2]}"
 }
 
-fn Chunk.has(self, at: Place) -> Bool {
+fn VoxelBox.has(self, at: Place) -> Bool {
   [0, 1, 2].all(axis => @low[axis] <= at[axis] <= @high[axis])
 }
 
-pub fn Drawing.csv(self, chunk: Chunk? = none) -> Text {
+pub fn Drawing.csv(self, box: VoxelBox? = none) -> Text {
   var text = "x,y,z,side,material,ao0,ao1,ao2,ao3,split\n"
   for at in @voxels.keys().sorted_by(at => (at[1], at[2], at[0])) {
-    if chunk is some(box) and not box.has(at) { continue }
+    if box is some(bounds) and not bounds.has(at) { continue }
     plain = "{Char(@voxels[at])}"
     material = if plain == "," or plain == `"` {
       `"` + plain.replace(`"`, `""`) + `"`

@@ -4,32 +4,32 @@ import ./level { Point }
 // The coordinates from `first` to `last` on one axis. Both ends are included.
 pub data Span { first: Size, last: Size }
 
-pub data Region { x: Span, y: Span, z: Span }
+pub data VoxelBox { x: Span, y: Span, z: Span }
 
 // No level reaches this far.
 const whole_axis = Span { first: 0, last: 1 << 56 }
 
-pub const everywhere = Region { x: whole_axis, y: whole_axis, z: whole_axis }
+pub const everywhere = VoxelBox { x: whole_axis, y: whole_axis, z: whole_axis }
 
 // Where a loop over the span's part of a list stops, so that a huge span costs nothing.
 pub fn Span.end_within(self, size: Size) -> Int { min(@last + 1, size) }
 
-pub Region is Shown {
+pub VoxelBox is Shown {
   fn text(self) -> Text {
     "{@x.first},{@y.first},{@z.first},{@x.last},{@y.last},{@z.last}"
   }
 }
 
-pub Region is FromText {
+pub VoxelBox is FromText {
   misfit = "must be X0,Y0,Z0,X1,Y1,Z1, of one to nine digits each, with the lowest voxel first"
 
-  fn read(text: Str) -> Region? { parse(text) }
+  fn read(text: Str) -> VoxelBox? { parse(text) }
 }
 
 const max_digits = 9
 
 // The text is the lowest voxel's x, y and z, and then the highest one's.
-pub fn parse(text: Str) -> Region? {
+pub fn parse(text: Str) -> VoxelBox? {
   spec parts = text.split(',').list()
   claim (result is not none) == is_box(parts)
   claim if result is some(box) {
@@ -38,7 +38,7 @@ pub fn parse(text: Str) -> Region? {
   }
 
   [x0, y0, z0, x1, y1, z1] = text.split(',').list() else return none
-  Region { x: try parse_span(x0, x1), y: try parse_span(y0, y1), z: try parse_span(z0, z1) }
+  VoxelBox { x: try parse_span(x0, x1), y: try parse_span(y0, y1), z: try parse_span(z0, z1) }
 }
 
 fn parse_span(lowest: Str, highest: Str) -> Span? {
@@ -56,7 +56,7 @@ fn parse_number(digits: Str) -> Size? {
 
 // The rest of this file says what a box means. It shares no code with the above.
 
-pub spec fn holds(box: Region, at: Point) -> Bool {
+pub spec fn holds(box: VoxelBox, at: Point) -> Bool {
   box.x.first <= at.x <= box.x.last
     and box.y.first <= at.y <= box.y.last
     and box.z.first <= at.z <= box.z.last

@@ -1,13 +1,13 @@
 fn span(first: Size, last: Size) -> Span { Span { first, last } }
 
 test "a box is its lowest voxel, and then its highest" {
-  expect parse("1,2,3,40,50,60") == Region { x: span(1, 40), y: span(2, 50), z: span(3, 60) }
-  expect parse("3,0,7,3,0,7") == Region { x: span(3, 3), y: span(0, 0), z: span(7, 7) }
+  expect parse("1,2,3,40,50,60") == VoxelBox { x: span(1, 40), y: span(2, 50), z: span(3, 60) }
+  expect parse("3,0,7,3,0,7") == VoxelBox { x: span(3, 3), y: span(0, 0), z: span(7, 7) }
 }
 
 test "leading zeros are fine, and don't make a number octal or high" {
   expect parse("009,0,000000000,10,015,999999999")
-    == Region { x: span(9, 10), y: span(0, 15), z: span(0, 999_999_999) }
+    == VoxelBox { x: span(9, 10), y: span(0, 15), z: span(0, 999_999_999) }
 }
 
 test "a box has six numbers, with single commas between them" {
