@@ -1,16 +1,16 @@
 // Finds the faces of a level that have air in front of them, and bakes their corners.
 import ./level { Level, Material, Point }
-import ./occlusion { Corners, Occlusion, Split }
+import ./occlusion { Occlusions, Occlusion, Split }
 import ./side { Corner, Side, is_right, is_upper }
 import ./voxel_box { VoxelBox, holds }
 
-pub data Face { at: Point, side: Side, material: Material, corners: Corners }
+pub data Face { at: Point, side: Side, material: Material, occlusions: Occlusions }
 
-// The split is worked out from the corners each time, so that it can't disagree with them.
+// The split is worked out from the values each time, so that it can't disagree with them.
 pub fn Face.split(self) -> Split {
-  claim (result == :from_0) == (@corners[0] + @corners[2] <= @corners[1] + @corners[3])
+  claim (result == :from_0) == (@occlusions[0] + @occlusions[2] <= @occlusions[1] + @occlusions[3])
 
-  occlusion.split(@corners)
+  occlusion.split(@occlusions)
 }
 
 // The box only chooses the voxels. Their neighbors come from the whole level, or boxes would have
@@ -73,13 +73,13 @@ fn face_at(level: Level, at: Point, side: Side) -> Face? {
   material = try level.material_at(at)
   if level.is_solid(at.plus(side.normal)) { return none }
 
-  corners: Corners = [
+  occlusions: Occlusions = [
     corner_occlusion(level, at, side, 0),
     corner_occlusion(level, at, side, 1),
     corner_occlusion(level, at, side, 2),
     corner_occlusion(level, at, side, 3),
   ]
-  Face { at, side, material, corners }
+  Face { at, side, material, occlusions }
 }
 
 // A corner's neighbors are in the layer in front of the face, and not in the voxel's own.
@@ -149,7 +149,7 @@ pub spec fn is_baked(level: Level, face: Face) -> Bool {
   is_exposed(level, face.at, face.side)
     and level.layers[face.at.y][face.at.z][face.at.x] == face.material
     and every corner in 0..4 {
-      face.corners[corner] == expected_occlusion(level, face.at, face.side, corner)
+      face.occlusions[corner] == expected_occlusion(level, face.at, face.side, corner)
     }
 }
 
@@ -228,7 +228,7 @@ proof fn has_every_baked_face(level: Level, found: [Face], face: Face) {
   claim found.has(face)
 
   if found.first_where(other => other.at == face.at and other.side == face.side) is some(other) {
-    prove other.corners == face.corners
+    prove other.occlusions == face.occlusions
   }
 }
 
@@ -237,5 +237,5 @@ pub proof fn shadow_never_jumps(level: Level, a: Face, b: Face, of_a: Corner, of
   require is_baked(level, a), is_baked(level, b), a.side == b.side
   require a.at.plus(a.side.vertex(of_a)) == b.at.plus(b.side.vertex(of_b))
 
-  claim a.corners[of_a] == b.corners[of_b]
+  claim a.occlusions[of_a] == b.occlusions[of_b]
 }

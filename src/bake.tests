@@ -1,13 +1,13 @@
 import ./samples { Sample }
 
-fn top_corners(text: Str, x: Int, z: Int) -> Corners? {
-  face_at(level.parse(text), Point { x, y: 0, z }, :top)?.corners
+fn top_corners(text: Str, x: Int, z: Int) -> Occlusions? {
+  face_at(level.parse(text), Point { x, y: 0, z }, :top)?.occlusions
 }
 
 test "a lone voxel has six open faces" {
   found = faces(level.parse("#"))
   expect found.map(face => face.side) == Side.all
-  expect found.all(face => face.corners == [0, 0, 0, 0] and face.split() == :from_0)
+  expect found.all(face => face.occlusions == [0, 0, 0, 0] and face.split() == :from_0)
 }
 
 test "there's no face between two solid voxels, even of different materials" {
@@ -25,7 +25,7 @@ test "a post shades only the corner that it touches" {
 test "a sealed room has faces, and all their corners are fully occluded" {
   found = faces(level.parse("###\n###\n###\n\n###\n#.#\n###\n\n###\n###\n###"))
   expect found.size == 6 * 9 + 6
-  expect found.count(face => face.corners == [3, 3, 3, 3]) == 6
+  expect found.count(face => face.occlusions == [3, 3, 3, 3]) == 6
 }
 
 fn distance(a: Point, b: Point) -> Int { (a.x - b.x).abs() + (a.y - b.y).abs() + (a.z - b.z).abs() }
@@ -47,12 +47,12 @@ test "the bake matches a plain model" (sample: Sample) {
     for facing in Side.all {
       air = at.plus(facing.normal)
       if grid.is_solid(air) { continue }
-      var corners: Corners = [0; 4]
+      var occlusions: Occlusions = [0; 4]
       for i in 0..4 {
-        corners[i] = u8(model_occlusion(grid, at, air, at.plus(facing.vertex(i))))
+        occlusions[i] = u8(model_occlusion(grid, at, air, at.plus(facing.vertex(i))))
       }
 
-      expected.push(Face { at, side: facing, material, corners })
+      expected.push(Face { at, side: facing, material, occlusions })
     }
   }
 
@@ -70,7 +70,7 @@ test "a box gets no wall where it cuts through solid voxels" {
 
 test "a post that's outside the box still shades the corner that it touches" {
   top = boxed("##\n##\n\n#", "1,0,1,1,0,1").first_where(face => face.side == :top)
-  expect top?.corners == [0, 0, 0, 1]
+  expect top?.occlusions == [0, 0, 0, 1]
 }
 
 test "eight boxes that meet at a point share out the whole bake" (sample: Sample, cuts: [u8; 3]) {

@@ -11,7 +11,7 @@ pub fn write<E>(faces: [Face], add: fn([u8]) fails E) {
 fn row(face: Face) -> Text {
   claim result == line_of(face)
 
-  (at, ao) = (face.at, face.corners)
+  (at, ao) = (face.at, face.occlusions)
   split = match face.split() {
     :from_0 => 0
     :from_1 => 1
@@ -35,7 +35,7 @@ spec fn table_of(faces: [Face]) -> [u8] {
 }
 
 spec fn line_of(face: Face) -> [u8] {
-  ao = face.corners
+  ao = face.occlusions
   split = if ao[1] + ao[3] < ao[0] + ao[2] { "1" } else { "0" }
   place = number_cell(face.at.x) + number_cell(face.at.y) + number_cell(face.at.z)
   values = number_cell(ao[0]) + number_cell(ao[1]) + number_cell(ao[2]) + number_cell(ao[3])

@@ -51,7 +51,7 @@ pub data NoRows {}
 
 // Layers are written from the bottom up, with blank lines between them.
 pub fn parse(text: Str) -> Level {
-  claim succeeds == (is_valid(text.lines()) and has_row(text.lines()))
+  claim succeeds == (has_no_mistake(text.lines()) and has_row(text.lines()))
   claim if succeeds { is_written_as(result, text.lines()) }
 
   // What a failed generator leaves is never taken for a level.
@@ -60,7 +60,7 @@ pub fn parse(text: Str) -> Level {
   var layers = List<List<Row>>(), layer = List<Row>(), palette = Palette()
   lines = text.lines()
   for index, written in lines {
-    invariant is_valid(lines[..index])
+    invariant has_no_mistake(lines[..index])
     invariant has_colors_of(palette, lines[..index])
     invariant are_paragraphs_of(layers, layer, lines[..index])
 

@@ -49,7 +49,8 @@ spec fn is_valid_line(written: Str) -> Bool {
   }
 }
 
-pub spec fn is_valid(lines: [Str]) -> Bool {
+// A text also needs a row to be accepted.
+pub spec fn has_no_mistake(lines: [Str]) -> Bool {
   (every line in lines { is_valid_line(line) }) and every later in 0..lines.size {
     every earlier in 0..later {
       every material: u8 {

@@ -37,7 +37,7 @@ fn header(quad_count: Size) -> Text {
 fn vertex_line(quad: Quad, corner: Corner, palette: Palette) -> Text {
   claim result == vertex_of(quad, corner, palette)
 
-  (at, value) = (quad.vertex(corner), quad.face.corners[corner])
+  (at, value) = (quad.vertex(corner), quad.face.occlusions[corner])
   [red, green, blue] = color(quad.face, value, palette)
   "{at.x} {at.y} {at.z} {red} {green} {blue} {value}\n"
 }
@@ -61,13 +61,13 @@ fn triangle_lines(quad: Quad, first: Int) -> Text {
 // The rest of this file says what a quad's lines have to hold, as README.md does.
 
 spec fn vertex_of(quad: Quad, corner: Corner, palette: Palette) -> [u8] {
-  (at, value) = (quad.vertex(corner), quad.face.corners[corner])
+  (at, value) = (quad.vertex(corner), quad.face.occlusions[corner])
   rgb = color(quad.face, value, palette)
   three(at.x, at.y, at.z) + " " + three(rgb[0], rgb[1], rgb[2]) + " " + signed_decimal(value) + "\n"
 }
 
 spec fn triangles_of(quad: Quad, first: Int) -> [u8] {
-  ao = quad.face.corners
+  ao = quad.face.occlusions
   if ao[1] + ao[3] < ao[0] + ao[2] {
     triangle(first + 1, first + 2, first + 3) + triangle(first + 3, first, first + 1)
   } else {

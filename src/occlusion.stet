@@ -3,8 +3,8 @@
 // 0 is an open corner, and 3 is a fully occluded one.
 pub type Occlusion = u8 where it <= 3
 
-// A quad's corners in order around it, so 0 is opposite 2, and 1 is opposite 3.
-pub type Corners = [Occlusion; 4]
+// The values of a quad's corners, in order around it. So 0 is opposite 2, and 1 is opposite 3.
+pub type Occlusions = [Occlusion; 4]
 
 // The diagonal that a quad's two triangles share, named by the corner that it starts from.
 pub type Split = from_0 | from_1
@@ -33,18 +33,18 @@ pub proof fn more_voxels_never_lighten(first_side: Bool, second_side: Bool, diag
   claim of_corner(second_side, first_side, diagonal) == before
 }
 
-pub fn split(corners: Corners) -> Split {
-  claim if corners[0] + corners[2] < corners[1] + corners[3] { result == :from_0 }
-  claim if corners[1] + corners[3] < corners[0] + corners[2] { result == :from_1 }
-  claim if corners[0] + corners[2] == corners[1] + corners[3] { result == :from_0 }
+pub fn split(occlusions: Occlusions) -> Split {
+  claim if occlusions[0] + occlusions[2] < occlusions[1] + occlusions[3] { result == :from_0 }
+  claim if occlusions[1] + occlusions[3] < occlusions[0] + occlusions[2] { result == :from_1 }
+  claim if occlusions[0] + occlusions[2] == occlusions[1] + occlusions[3] { result == :from_0 }
 
-  if corners[1] + corners[3] < corners[0] + corners[2] { :from_1 } else { :from_0 }
+  if occlusions[1] + occlusions[3] < occlusions[0] + occlusions[2] { :from_1 } else { :from_0 }
 }
 
 // Whether the other split would shade the quad differently. The middle of a quad is on both
 // diagonals, and gets half the total of the one that's chosen.
-pub fn split_matters(corners: Corners) -> Bool {
-  corners[0] + corners[2] != corners[1] + corners[3]
+pub fn split_matters(occlusions: Occlusions) -> Bool {
+  occlusions[0] + occlusions[2] != occlusions[1] + occlusions[3]
 }
 
 // The shadow of a quad's only dark corner isn't smeared along the diagonal to the far corner.

@@ -5,7 +5,7 @@ import extra/space { Bounds }
 import ./bake { Face }
 import ./camera { Camera, Spot, View }
 import ./level { Material, Palette }
-import ./occlusion { Corners, Split }
+import ./occlusion { Occlusions, Split }
 import ./shade { Vertex }
 import ./side { Side, triangles }
 
@@ -17,7 +17,7 @@ const margin = camera.edge_length
 pub data Style { view: View = :se, palette: Palette = Map(), shows_diagonals: Bool = false }
 
 // All that decides how a face looks.
-data Tile { side: Side, material: Material, corners: Corners, split: Split }
+data Tile { side: Side, material: Material, occlusions: Occlusions, split: Split }
 
 pub fn write<E>(faces: [Face], style: Style, add: fn([u8]) fails E) {
   lens = Camera(style.view)
@@ -29,7 +29,7 @@ pub fn write<E>(faces: [Face], style: Style, add: fn([u8]) fails E) {
     tile = Tile {
       side: face.side,
       material: face.material,
-      corners: face.corners,
+      occlusions: face.occlusions,
       split: face.split(),
     }
 
@@ -73,7 +73,7 @@ fn definition(lens: Camera, style: Style, tile: Tile, id: Str) -> Text {
   colors = shades.map(color => hex(color))
   var text = "<defs><g id='{id}'>\n"
   for half, corners in triangles(tile.split) {
-    vertices = corners.map(i => Vertex { spot: outline[i], occlusion: tile.corners[i] })
+    vertices = corners.map(i => Vertex { spot: outline[i], occlusion: tile.occlusions[i] })
     text.add(triangle(vertices, colors, "{id}-{half}"))
   }
 
@@ -85,7 +85,7 @@ fn definition(lens: Camera, style: Style, tile: Tile, id: Str) -> Text {
 // would change the shadow.
 fn wireframe(tile: Tile, outline: [Spot], shades: [Rgb]) -> Text {
   [start, _, end] = triangles(tile.split)[0]
-  pen = if occlusion.split_matters(tile.corners) {
+  pen = if occlusion.split_matters(tile.occlusions) {
     ink = if shows_on(seam_color, shades) { seam_color } else { pale_seam_color }
     "stroke='{hex(ink)}' stroke-width='1.2'"
   } else {

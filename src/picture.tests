@@ -43,8 +43,9 @@ test "each face is drawn in order and in the frame, with its own values and spli
         expect frame[0] < spot.x < frame[0] + frame[2] and frame[1] < spot.y < frame[1] + frame[3]
         corner = corner_at(lens, face, spot)
         times_used[corner] += 1
-        expect color_at(group, shape, in_tile)
-          == hex(shade.lit(shade.base_color(Map(), face.material), face.side, face.corners[corner]))
+        expect color_at(group, shape, in_tile) == hex(
+          shade.lit(shade.base_color(Map(), face.material), face.side, face.occlusions[corner])
+        )
       }
     }
 
@@ -69,8 +70,8 @@ test "the switch draws each face's split, and changes nothing else" (sample: Sam
     end = corner_at(lens, face, at + spot_of(line, "x2", "y2"))
     expect (start, end) == if face.split() == :from_0 { (0, 2) } else { (1, 3) }
 
-    drawn_total = face.corners[start] + face.corners[end]
-    other_total = face.corners.sum() - drawn_total
+    drawn_total = face.occlusions[start] + face.occlusions[end]
+    other_total = face.occlusions.sum() - drawn_total
     expect (attribute(line, "stroke") == hex(seam_color)) == (drawn_total < other_total)
   }
 }

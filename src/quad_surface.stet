@@ -45,7 +45,7 @@ proof fn shadow_is_level_where_stretched(level: Level, faces: [Face], quad: Quad
   require every face in faces { bake.is_baked(level, face) }
   require is_flat(quad), lies_on(quad, faces)
 
-  spec ao = quad.face.corners
+  spec ao = quad.face.occlusions
   claim width(quad) == 1 or (ao[0] == ao[1] and ao[3] == ao[2])
   claim height(quad) == 1 or (ao[0] == ao[3] and ao[1] == ao[2])
 
@@ -64,7 +64,7 @@ spec fn is_baked_at(level: Level, quad: Quad, at: Point) -> Bool {
 // `tint` is what a vertex holds for each value of occlusion: a channel of color, or the value
 // itself.
 spec fn blend(face: Face, tint: [u8; 4], w: Int, h: Int, u: Int, v: Int) -> Int {
-  ao = face.corners
+  ao = face.occlusions
   (c0, c1, c2, c3) = (Int(tint[ao[0]]), Int(tint[ao[1]]), Int(tint[ao[2]]), Int(tint[ao[3]]))
   (area, right, up) = (w * h, u * h, v * w)
   match face.split() {
@@ -77,28 +77,28 @@ spec fn blend(face: Face, tint: [u8; 4], w: Int, h: Int, u: Int, v: Int) -> Int 
 
 // A point in one of a quad's faces, which is `column` and `row` faces from the quad's corner 0.
 // It's `u` and `v` from the face's own corner 0, where an edge is `unit` long.
-pub spec data Spot { column: Int, row: Int, unit: Int, u: Int, v: Int }
+pub spec data SurfacePoint { column: Int, row: Int, unit: Int, u: Int, v: Int }
 
 pub proof fn stretching_changes_no_point(
   level: Level,
   faces: [Face],
   quad: Quad,
   tint: [u8; 4],
-  spot: Spot,
+  point: SurfacePoint,
 ) {
   require every face in faces { bake.is_baked(level, face) }
   require is_flat(quad), lies_on(quad, faces)
-  require 0 <= spot.column < width(quad), 0 <= spot.row < height(quad)
+  require 0 <= point.column < width(quad), 0 <= point.row < height(quad)
 
-  spec unit = spot.unit
+  spec unit = point.unit
   claim blend(
     quad.face,
     tint,
     width(quad) * unit,
     height(quad) * unit,
-    spot.column * unit + spot.u,
-    spot.row * unit + spot.v,
-  ) == width(quad) * height(quad) * blend(quad.face, tint, unit, unit, spot.u, spot.v)
+    point.column * unit + point.u,
+    point.row * unit + point.v,
+  ) == width(quad) * height(quad) * blend(quad.face, tint, unit, unit, point.u, point.v)
 
   shadow_is_level_where_stretched(level, faces, quad)
 }

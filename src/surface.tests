@@ -8,7 +8,7 @@ pub type Probe = (Place, Place)
 pub type Surface = Map<Probe, List<F64>>
 
 // Four points of a face, one in each of the quarters that its two diagonals make.
-const spots = [(4, 1), (7, 4), (4, 7), (1, 4)]
+const face_points = [(4, 1), (7, 4), (4, 7), (1, 4)]
 
 fn minus(a: Place, b: Place) -> Place { plus(a, [-b[0], -b[1], -b[2]]) }
 
@@ -36,10 +36,10 @@ fn probe_triangle(vertices: [List<Int>], edit found: Surface) {
   (us, vs) = (corners.map(at => at[u]).sorted(), corners.map(at => at[v]).sorted())
   for cell_u in us[0]..us[2] by 8 {
     for cell_v in vs[0]..vs[2] by 8 {
-      for (spot_u, spot_v) in spots {
+      for (face_u, face_v) in face_points {
         var at = copy corners[0]
-        at[u] = cell_u + spot_u
-        at[v] = cell_v + spot_v
+        at[u] = cell_u + face_u
+        at[v] = cell_v + face_v
         weights = [0, 1, 2].map(i => {
           cross(minus(corners[(i + 1) % 3], at), minus(corners[(i + 2) % 3], at))[flat]
         })
