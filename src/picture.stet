@@ -6,7 +6,8 @@ import ./bake { Face }
 import ./camera { Camera, Spot, View }
 import ./level { Material, Palette }
 import ./occlusion { Occlusions, Split }
-import ./shade { Vertex }
+import ./ramp { Vertex }
+import ./shade
 import ./side { Side, triangles }
 
 const background = "#1d2330"
@@ -112,9 +113,9 @@ fn shows_on(ink: Rgb, shades: [Rgb]) -> Bool {
 fn triangle(vertices: [Vertex], colors: [Text], gradient_id: Str) -> Text {
   [a, b, c] = vertices else panic("a triangle has three vertices")
   spots = [a.spot, b.spot, c.spot]
-  ramp = shade.ramp(a, b, c) else return polygon(spots, colors[a.occlusion])
+  gradient = ramp.of_triangle(a, b, c) else return polygon(spots, colors[a.occlusion])
   """
-    <linearGradient id='{gradient_id}' gradientUnits='userSpaceOnUse' {ends(ramp.open, ramp.occluded)}>
+    <linearGradient id='{gradient_id}' gradientUnits='userSpaceOnUse' {ends(gradient.open, gradient.occluded)}>
     <stop offset='0' stop-color='{colors[0]}'/><stop offset='0.3333' stop-color='{colors[1]}'/>
     <stop offset='0.6667' stop-color='{colors[2]}'/><stop offset='1' stop-color='{colors[3]}'/>
     </linearGradient>

@@ -1,6 +1,5 @@
 // Turns baked occlusion into color.
 import shading { Rgb, cos, gray, rgb, srgb, white }
-import ./camera { Spot }
 import ./level { Material, Palette }
 import ./occlusion { Occlusion }
 import ./side { Side }
@@ -39,23 +38,4 @@ pub fn lit(base: Rgb, side: Side, occlusion: Occlusion) -> Rgb {
 pub fn to_bytes(color: Rgb) -> [u8; 3] {
   [red, green, blue, _] = color.opaque().to_packed().le_bytes()
   [red, green, blue]
-}
-
-pub data Vertex { spot: Spot, occlusion: Occlusion }
-
-// Across a triangle, occlusion rises evenly from 0 at `open` to 3 at `occluded`. Either may lie
-// outside it.
-pub data Ramp { open: Spot, occluded: Spot }
-
-// This blends a triangle's three values just as a GPU does. It's none if they're all equal.
-pub fn ramp(a: Vertex, b: Vertex, c: Vertex) -> Ramp? {
-  if a.occlusion == b.occlusion and a.occlusion == c.occlusion { return none }
-
-  (to_b, to_c) = (b.spot - a.spot, c.spot - a.spot)
-  rise_b = F64(b.occlusion) - F64(a.occlusion)
-  rise_c = F64(c.occlusion) - F64(a.occlusion)
-  slope = (to_b * rise_c - to_c * rise_b).perpendicular() / to_b.cross(to_c)
-  one_step = slope / slope.length_squared()
-  open = a.spot - one_step * F64(a.occlusion)
-  Ramp { open, occluded: open + one_step * 3.0 }
 }

@@ -1,5 +1,3 @@
-import ./camera { Camera, View }
-
 test "an open top face has its base color" (material: Material) {
   expect lit(base_color(Map(), material), :top, 0) == base_color(Map(), material)
 }
@@ -69,19 +67,4 @@ test "a chosen color applies to its own character alone" (
   palette = Map.of_pairs([(material, (red << 16) | (green << 8) | blue)])
   expect levels(base_color(palette, material)) == channels.map(byte => Int(byte))
   expect other == material or base_color(palette, other) == base_color(Map(), other)
-}
-
-test "a ramp gives each vertex its own value" (view: View, facing: Side, values: [Occlusion; 3]) {
-  outline = Camera(view).outline(facing)
-  triangle = [0, 1, 2].map(i => Vertex { spot: outline[i], occlusion: values[i] })
-  found = ramp(triangle[0], triangle[1], triangle[2]) else {
-    expect values == [values[0]; 3]
-    return
-  }
-
-  along = found.occluded - found.open
-  for vertex in triangle {
-    value = 3.0 * (vertex.spot - found.open).dot(along) / along.length_squared()
-    expect (value - F64(vertex.occlusion)).abs() < 1e-9
-  }
 }
