@@ -1,4 +1,5 @@
-// Whole meshes, as the owner gave them. A comma stands for a line's end, so a quad fits on a line.
+// Whole meshes that the command has to give, byte for byte. A comma stands for a line's end, so a
+// quad fits on a line.
 import ./mesh_model
 
 fn file(vertices: Int, triangles: Int, body: Str) -> Text {

@@ -39,7 +39,8 @@ pub fn of_table(text: Str, colors: Map<u8, u32>) -> Text {
   ply(patches, colors)
 }
 
-// The ticket's directions, as axes.
+// The axes that a rectangle grows along, first and second, as NOTES.md gives them. x is 0 and z
+// is 2.
 table axes(facing: Facing) -> (Int, Int) {
   :top or :bottom  => (0, 2)
   :south or :north => (0, 1)

@@ -101,11 +101,16 @@ fn wireframe(tile: Tile, outline: [Spot], shades: [Rgb]) -> Text {
     """
 }
 
+// How far an ink has to be from a face's color, where 1 is from black to white. It's enough for the
+// faint line to show through its opacity, and just under the 0.167 from white to the default stone,
+// so that stone keeps the usual white line.
+const min_ink_gap: F32 = 0.16
+
 // A level may choose any color, even an ink's own. The eye notices green most, and blue least.
 fn shows_on(ink: Rgb, shades: [Rgb]) -> Bool {
   shades.all(under => {
     gap = (ink.to_srgb() - under.to_srgb()).map(channel => channel.abs())
-    0.3 * gap.r + 0.59 * gap.g + 0.11 * gap.b >= 0.16
+    0.3 * gap.r + 0.59 * gap.g + 0.11 * gap.b >= min_ink_gap
   })
 }
 

@@ -210,10 +210,14 @@ test "an empty file is replaced, and so is a mesh with CR LF" with scenarios {
   })
 }
 
+// The longest start that an output is known by is the table's header, of 41 bytes. Going a few
+// bytes past it shows that what follows a start doesn't matter.
+const bytes_to_vary = 41 + 3
+
 // Each way to cut an old output short near its start, or to change one byte there.
 fn near_misses(output: Str) -> List<Text> {
   var texts = List<Text>()
-  for at in 0..min(output.size, 44) {
+  for at in 0..min(output.size, bytes_to_vary) {
     texts.push(output[..at])
     texts.push(output[..at] + "?" + output[at + 1..])
   }
