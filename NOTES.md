@@ -19,7 +19,7 @@ None.
 ### The level
 - Outside the level is air, so a level has outer walls and an underside, and its edges are unshadowed.
 - Rows and layers may differ in size. They line up at the north-west corner, and what's missing is air.
-- Several blank lines count as one, so a layer of air is written as a single `.`. Comments and colors don't end a layer.
+- A color may stand anywhere, and doesn't end a layer.
 - A line ends with LF or CR LF, and blank space at its end is ignored. A CR with more text after it on the line is refused, even in a comment.
 - A character can be given only one color. Without one, `#` is pale stone, and any other has a fixed hue that depends only on the character.
 - A color that lacks only its spaces, such as `b=#c9694a`, is refused and not read as a row. So the row `#=#bbbbbb` needs a `.` at its end.
