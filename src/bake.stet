@@ -227,6 +227,7 @@ proof fn has_every_baked_face(level: Level, found: [Face], face: Face) {
 
   claim found.has(face)
 
+  // The face at that place has the same values, since the level alone decides them.
   if found.first_where(other => other.at == face.at and other.side == face.side) is some(other) {
     prove other.occlusions == face.occlusions
   }
